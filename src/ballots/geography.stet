@@ -1,0 +1,142 @@
+// Precincts and districts as sets of map units, and the splits that they break into.
+pub module
+
+// Each area's id, with the ids of the map units in it.
+pub type Areas = Map<Text, Set<Text>>
+
+pub data Geography { precincts: Areas, districts: Areas }
+
+// The part of a precinct that's in just these districts. It needn't be in one piece on the ground.
+pub data Split {
+  precinct: Text,
+  number: Int,  // This counts from 1 in each precinct.
+  districts: List<Text>,
+  units: List<Text>,
+}
+
+pub fn Split.id(self) -> Text { "{@precinct}.{@number}" }
+
+pub spec fn lies_in(unit: Text, areas: Areas, id: Text) -> Bool {
+  areas.get(id) is some(units) and units.has(unit)
+}
+
+// The split has only units of its precinct, and each is in the split's districts and no others.
+pub spec fn Geography.agrees_with(self, split: Split) -> Bool {
+  every unit in split.units {
+    lies_in(unit, @precincts, split.precinct)
+      and every id: Text { split.districts.has(id) == lies_in(unit, @districts, id) }
+  }
+}
+
+pub spec fn has_split_for(splits: [Split], precinct: Text, unit: Text) -> Bool {
+  any split in splits { split.precinct == precinct and split.units.has(unit) }
+}
+
+// Returns the splits in order of precinct, and then of their first units. Nothing in the result
+// depends on the order in which the areas or their units were added.
+pub fn Geography.splits(self) -> List<Split> {
+  claim every split in result { @agrees_with(split) }
+  claim every precinct, units in @precincts {
+    every unit in units { has_split_for(result, precinct, unit) }
+  }
+
+  districts_of = areas_by_unit(@districts)
+  precincts = ids_in_order(@precincts)
+  var splits = List<Split>()
+  for at, precinct in precincts {
+    invariant every split in splits { @agrees_with(split) }
+    invariant every done in precincts[..at] {
+      every unit in @precincts[done] { has_split_for(splits, done, unit) }
+    }
+
+    splits.append(split_precinct(precinct, @precincts[precinct], districts_of))
+  }
+
+  splits
+}
+
+fn split_precinct(precinct: Text, units: Set<Text>, districts_of: AreasByUnit) -> List<Split> {
+  claim every split in result {
+    split.precinct == precinct and every unit in split.units {
+      units.has(unit) and split.districts == areas_at(districts_of, unit)
+    }
+  }
+
+  claim every unit in units { has_split_for(result, precinct, unit) }
+
+  sorted = units.keys().sorted()
+  prove every unit: Text { sorted.has(unit) == units.has(unit) }
+  groups = sorted.group_by(unit => areas_at(districts_of, unit)).entry_list()
+  prove every group in groups {
+    every unit in group.value {
+      sorted.has(unit) and group.key == areas_at(districts_of, unit)
+    }
+  }
+
+  prove every unit in sorted {
+    any group in groups { group.value.has(unit) }
+  }
+
+  splits = List.filled_by(groups.size, at => {
+    Split { precinct, number: at + 1, districts: groups[at].key, units: groups[at].value }
+  })
+
+  prove every at, group in groups {
+    splits[at].precinct == precinct
+      and splits[at].units == group.value
+      and splits[at].districts == group.key
+  }
+
+  splits
+}
+
+internal type AreasByUnit = Map<Text, List<Text>>
+
+fn areas_at(index: AreasByUnit, unit: Text) -> List<Text> { index.get(unit) else List<Text>() }
+
+// Lists the areas that each unit is in. Units in the same areas get equal lists.
+internal fn areas_by_unit(areas: Areas) -> AreasByUnit {
+  claim every unit: Text {
+    every id: Text { areas_at(result, unit).has(id) == lies_in(unit, areas, id) }
+  }
+
+  ids = ids_in_order(areas)
+  var found = AreasByUnit()
+  for at, id in ids {
+    invariant every unit: Text {
+      every other: Text {
+        areas_at(found, unit).has(other) == (ids[..at].has(other) and lies_in(unit, areas, other))
+      }
+    }
+
+    add_area(edit found, id, areas[id])
+  }
+
+  found
+}
+
+fn add_area(edit index: AreasByUnit, id: Text, units: Set<Text>) {
+  claim every unit: Text {
+    areas_at(index, unit)
+      == if units.has(unit) { areas_at(old index, unit) + [id] } else { areas_at(old index, unit) }
+  }
+
+  for unit in units { index.get_or_insert(unit, []).push(id) }
+}
+
+// Sorts as people count, with P2 before P10. The id itself settles a tie, as of P02 and P2.
+fn ids_in_order(areas: Areas) -> List<Text> {
+  claim every id: Text { result.has(id) == areas.has(id) }
+
+  areas.keys().sorted_by(id => (counting_key(id), id[..]))
+}
+
+// Cuts an id into runs of digits and of other bytes. A number is led by how many digits it has, so
+// that one of any length compares by its value.
+fn counting_key(id: Str) -> List<(Int, List<u8>)> {
+  id.bytes.chunks_by(byte => byte.is_digit()).map(run => {
+    if not run[0].is_digit() { return (Int.max_value(), copy run) }
+    digits = run[run.skip(0, "0")..]
+    (digits.size, copy digits)
+  })
+}

@@ -1,0 +1,15 @@
+// Short ways for tests to write their inputs.
+import ./geography { Areas }
+
+// Reads text such as "P1: a b; P2: c".
+pub fn areas(text: Str) -> Areas {
+  var found = Areas()
+  for entry in text.split(';') {
+    (id, some(units)) = entry.cut(':') else continue
+    found[id.trim()] = Set.of(words(units))
+  }
+
+  found
+}
+
+pub fn words(text: Str) -> List<Text> { text.words().map(word => "{word}") }
