@@ -16,6 +16,12 @@ pub data Split {
 
 pub fn Split.id(self) -> Text { "{@precinct}.{@number}" }
 
+pub fn Split.is_in_any(self, districts: Set<Text>) -> Bool {
+  claim result == any id in districts { @districts.has(id) }
+
+  @districts.any(id => districts.has(id))
+}
+
 pub spec fn lies_in(unit: Text, areas: Areas, id: Text) -> Bool {
   areas.get(id) is some(units) and units.has(unit)
 }
@@ -92,7 +98,9 @@ fn split_precinct(precinct: Text, units: Set<Text>, districts_of: AreasByUnit) -
 
 internal type AreasByUnit = Map<Text, List<Text>>
 
-fn areas_at(index: AreasByUnit, unit: Text) -> List<Text> { index.get(unit) else List<Text>() }
+internal fn areas_at(index: AreasByUnit, unit: Text) -> List<Text> {
+  index.get(unit) else List<Text>()
+}
 
 // Lists the areas that each unit is in. Units in the same areas get equal lists.
 internal fn areas_by_unit(areas: Areas) -> AreasByUnit {
