@@ -1,4 +1,5 @@
 // Short ways for tests to write their inputs.
+import ./election { Candidate, Contest }
 import ./geography { Areas }
 
 // Reads text such as "P1: a b; P2: c".
@@ -13,3 +14,12 @@ pub fn areas(text: Str) -> Areas {
 }
 
 pub fn words(text: Str) -> List<Text> { text.words().map(word => "{word}") }
+
+pub fn contest(id: Str, districts: Str, names: Str) -> Contest {
+  Contest {
+    id,
+    title: id.upper_ascii(),
+    districts: Set.of(words(districts)),
+    candidates: words(names).map(name => Candidate { name }),
+  }
+}

@@ -1,0 +1,59 @@
+// What election staff say about an election, apart from its map.
+pub module
+
+import ./coverage { Division }
+import ./geography { Geography }
+import ./problems { Part, Problem }
+
+pub data Election {
+  divisions: Map<Text, Division> = Map(),
+  contests: List<Contest>,  // Every ballot has its contests in this order.
+}
+
+// A split votes on a contest if it's in any of these districts. A ballot question has no
+// candidates.
+pub data Contest { id: Text, title: Text, districts: Set<Text>, candidates: List<Candidate> = [] }
+
+pub data Candidate { name: Text }
+
+// Finds the mistakes that show without working out any splits.
+internal fn Election.problems(self, map: Geography) -> List<Problem> {
+  claim if result.is_empty() { @contests.all_distinct(contest => contest.id) }
+
+  var problems = List<Problem>()
+  for id, division in @divisions {
+    problems += unknown_districts(:division(id), division.districts.keys(), map)
+    if division.area is some(area) { problems += unknown_districts(:division(id), [area], map) }
+  }
+
+  for contest in @contests { problems += contest.problems(map) }
+  problems + repeats(@contests.map(contest => contest.id)).map(id => Problem.repeated_contest(id))
+}
+
+fn Contest.problems(self, map: Geography) -> List<Problem> {
+  names = @candidates.map(candidate => candidate.name)
+  var problems = unknown_districts(:contest(@id), @districts.keys(), map)
+  if @id.is_blank() or @title.is_blank() or names.any(name => name.is_blank()) {
+    problems.push(:blank_text(@id))
+  }
+
+  problems + repeats(names).map(name => Problem.repeated_candidate(@id, name))
+}
+
+fn unknown_districts(part: Part, ids: [Text], map: Geography) -> List<Problem> {
+  ids.filter(id => not map.districts.has(id)).map(id => Problem.unknown_district(part, id))
+}
+
+fn repeats(texts: [Text]) -> List<Text> {
+  claim result.is_empty() == texts.all_distinct(text => text)
+
+  var seen = Set<Text>(), repeated = Set<Text>()
+  for at, text in texts {
+    invariant every other: Text { seen.has(other) == texts[..at].has(other) }
+    invariant repeated.is_empty() == texts[..at].all_distinct(other => other)
+
+    if not seen.add(text) { repeated.add(text) }
+  }
+
+  repeated.into_list()
+}

@@ -1,0 +1,46 @@
+import ./helpers { areas, contest, words }
+
+fn messages(election: Election) -> List<Text> {
+  map = Geography { precincts: areas("P1: a b"), districts: areas("city: a b; north: a") }
+  election.problems(map).map(problem => problem.text())
+}
+
+test "one person may run in two contests, and a question has no candidates" {
+  expect messages(Election {
+    contests: [
+      contest("mayor", "city", "A B"),
+      contest("clerk", "city", "A"),
+      contest("bond", "north", ""),
+    ],
+  }) == []
+}
+
+test "a misspelled district is reported wherever it's named" {
+  division = Division { area: "cty", districts: Set.of(words("north soth")) }
+  expect messages(Election {
+    divisions: Map.of_pairs([("wards", division)]),
+    contests: [contest("mayor", "city twon", "A")],
+  })
+    == [
+      "division wards names district soth, which isn't on the map",
+      "division wards names district cty, which isn't on the map",
+      "contest mayor names district twon, which isn't on the map",
+    ]
+}
+
+test "a repeated contest or candidate is reported once" {
+  expect messages(Election {
+    contests: [contest("mayor", "city", "A B A A"), contest("mayor", "north", "C")],
+  }) == ["contest mayor lists A more than once", "more than one contest has the id mayor"]
+}
+
+test "nothing that's printed may be blank" {
+  good = contest("mayor", "city", "A")
+  blank = each(
+    Contest { ..good, id: "" },
+    Contest { ..good, title: " " },
+    Contest { ..good, candidates: [Candidate { name: "" }] },
+  )
+  expect messages(Election { contests: [blank] })
+    == ["contest \"{blank.id}\" has a blank id, title or candidate's name"]
+}
