@@ -1,6 +1,7 @@
 // What election staff say about an election, apart from its map.
 pub module
 
+import json { Json }
 import ./coverage { Division }
 import ./geography { Geography }
 import ./problems { Part, Problem }
@@ -9,6 +10,8 @@ pub data Election {
   divisions: Map<Text, Division> = Map(),
   contests: List<Contest>,  // Every ballot has its contests in this order.
 }
+
+pub Election is Json
 
 // A split votes on a contest if it's in any of these districts. A ballot question has no
 // candidates.

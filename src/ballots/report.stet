@@ -1,0 +1,39 @@
+// Writes a plan out, for people or for other programs.
+pub module
+
+import printf
+import ./ballot { BallotContest }
+import ./geography { Split }
+import ./plan { Plan }
+
+// Lists each style's splits and ballot, for staff to proofread.
+pub fn as_text(plan: Plan) -> Text {
+  split_count = plan.styles.sum(style => style.splits.size) + plan.without_ballot.size
+  var text = "{plan.styles.size.with_noun("style", "styles")} for {split_count.with_noun("split", "splits")}\n"
+  for style in plan.styles {
+    text.add("\nStyle {style.number}\n")
+    for split in style.splits { add_line(edit text, describe_split(split)) }
+    for contest in style.ballot { add_line(edit text, describe_contest(contest)) }
+  }
+
+  if not plan.without_ballot.is_empty() { text.add("\nNo ballot\n") }
+  for split in plan.without_ballot { add_line(edit text, describe_split(split)) }
+  text
+}
+
+// A line break in a name could otherwise pass for another line of the report.
+fn add_line(edit text: Text, line: Str) { text.add("  {printf.replace_control_chars(line)}\n") }
+
+fn describe_split(split: Split) -> Text {
+  districts = if split.districts.is_empty() { "no district" } else { split.districts.join(", ") }
+  "Split {split.id()} ({split.units.size.with_noun("unit", "units")} in {districts})"
+}
+
+fn describe_contest(contest: BallotContest) -> Text {
+  heading = "{contest.title} [{contest.id}]"
+  if contest.candidates.is_empty() {
+    heading
+  } else {
+    "{heading}: {contest.candidates.join(" / ")}"
+  }
+}
