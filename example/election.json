@@ -2,15 +2,19 @@
   "divisions": {
     "wards": {"area": "city", "districts": ["ward-1", "ward-2"]}
   },
+  "jurisdictions": {
+    "county": {"rotation": {"by": "precinct", "order": ["P3", "P1", "P2", "P4"]}},
+    "city": {}
+  },
   "contests": [
     {
-      "id": "sheriff", "title": "Sheriff", "districts": ["county"],
+      "id": "sheriff", "title": "Sheriff", "jurisdiction": "county", "districts": ["county"],
       "candidates": [{"name": "Ann Lee"}, {"name": "Bo Diaz"}, {"name": "Cy Park"}]
     },
     {
-      "id": "council-2", "title": "City Council, Ward 2", "districts": ["ward-2"],
+      "id": "council-2", "title": "City Council, Ward 2", "jurisdiction": "city", "districts": ["ward-2"],
       "candidates": [{"name": "Eve Stone"}, {"name": "Dev Rao"}]
     },
-    {"id": "bond", "title": "School Bond", "districts": ["school"]}
+    {"id": "bond", "title": "School Bond", "jurisdiction": "county", "districts": ["school"]}
   ]
 }

@@ -4,6 +4,7 @@ pub module
 import ./election { Contest, Election }
 import ./geography { Split }
 import ./problems { Problem, Refused }
+import ./rotation { is_rotated, rotated }
 import ./split_index { SplitIndex }
 
 // A contest as it's printed, with its candidates from top to bottom.
@@ -12,47 +13,76 @@ pub data BallotContest { id: Text, title: Text, candidates: List<Text> }
 pub type Ballot = List<BallotContest>
 
 // The ballot has those of `contests` that are for the split's districts, in order, and no others.
-pub spec fn is_ballot_for(ballot: [BallotContest], split: Split, contests: [Contest]) -> Bool {
+pub spec fn is_ballot_for(
+  ballot: [BallotContest],
+  split: Split,
+  contests: [Contest],
+  election: Election,
+  splits: [Split],
+) -> Bool {
   own = contests.filter(contest => split.is_in_any(contest.districts))
-  ballot.size == own.size and every at, printed in ballot { shows(printed, own[at]) }
+  ballot.size == own.size
+    and every at, printed in ballot { shows(printed, own[at], split, election, splits) }
 }
 
-pub spec fn shows(printed: BallotContest, contest: Contest) -> Bool {
+// The contest is printed as its own jurisdiction's rule has it for this split, one of `splits`.
+pub spec fn shows(
+  printed: BallotContest,
+  contest: Contest,
+  split: Split,
+  election: Election,
+  splits: [Split],
+) -> Bool {
+  rules = election.jurisdictions.get(contest.jurisdiction) else return false
+  names = contest.names()
+  is_in_order = match rules.rotation {
+    none => printed.candidates == names
+    some(rotation) => any steps: Size {
+      rotation.gives(steps, split, contest.districts, splits)
+        and is_rotated(printed.candidates, names, steps)
+    }
+  }
+
   printed.id == contest.id
     and printed.title == contest.title
-    and printed.candidates == contest.candidates.map(candidate => candidate.name)
+    and is_in_order
+    and is_permutation(printed.candidates, contest.names())
 }
 
 // Returns a ballot for each split of the index, in the same order.
 internal fn ballots_for(election: Election, index: SplitIndex) -> List<Ballot> fails Refused {
   claim if succeeds {
-    result.size == index.splits.size
-      and every at, split in index.splits { is_ballot_for(result[at], split, election.contests) }
+    result.size == index.splits.size and every at, split in index.splits {
+      is_ballot_for(result[at], split, election.contests, election, index.splits)
+    }
   }
 
-  var ballots = List.filled(index.splits.size, Ballot()), problems = List<Problem>()
+  // A fault in a rotation's order is found for each of its contests, but reported once.
+  var ballots = List.filled(index.splits.size, Ballot()), problems = Set<Problem>()
   for done, contest in election.contests {
     invariant ballots.size == index.splits.size
     invariant if problems.is_empty() {
       every at, split in index.splits {
-        is_ballot_for(ballots[at], split, election.contests[..done])
+        is_ballot_for(ballots[at], split, election.contests[..done], election, index.splits)
       }
     }
 
-    printings = print_contest(contest, index) catch refused {
-      problems += refused.problems
+    printings = print_contest(contest, election, index) catch refused {
+      problems.extend(refused.problems)
+      prove problems.has(refused.problems[0])
       continue
     }
 
     add_contest(edit ballots, printings)
   }
 
-  if not problems.is_empty() { fail Refused { problems } }
+  if not problems.is_empty() { fail Refused { problems: problems.into_list() } }
   ballots
 }
 
 // Returns the contest as each split that votes on it sees it, by the split's position.
-fn print_contest(contest: Contest, index: SplitIndex) -> Map<Int, BallotContest> fails Refused {
+fn print_contest(contest: Contest, election: Election, index: SplitIndex) -> Map<Int, BallotContest>
+    fails Refused {
   claim if succeeds {
     every at: Int {
       result.has(at)
@@ -61,14 +91,31 @@ fn print_contest(contest: Contest, index: SplitIndex) -> Map<Int, BallotContest>
   }
 
   claim if succeeds {
-    every _, printed in result { shows(printed, contest) }
+    every at, printed in result {
+      shows(printed, contest, index.splits[at], election, index.splits)
+    }
   }
 
+  rules = election.jurisdictions.get(contest.jurisdiction)
+    else fail Refused { problems: [:unknown_jurisdiction(contest.id, contest.jurisdiction)] }
   voting = index.within(contest.districts)
   if voting.is_empty() { fail Refused { problems: [:on_no_ballot(contest.id)] } }
-  candidates = contest.candidates.map(candidate => candidate.name)
+
+  names = contest.names()
+  steps = rules.rotation.map(
+    rotation => rotation.steps_by_split(contest.jurisdiction, contest.districts, index)
+  )
   var printings = Map<Int, BallotContest>()
   for at in voting {
+    invariant every done: Int {
+      printings.has(done) == (voting.has(done) and not _rest.has(done))
+    }
+
+    invariant every done, printed in printings {
+      shows(printed, contest, index.splits[done], election, index.splits)
+    }
+
+    candidates = if steps is some(by_split) { rotated(names, by_split[at]) } else { names }
     printings[at] = BallotContest { id: contest.id, title: contest.title, candidates }
   }
 

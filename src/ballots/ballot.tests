@@ -1,5 +1,5 @@
 import ./geography { Geography }
-import ./helpers { areas, contest }
+import ./helpers { areas, contest, election_of }
 
 // The splits are a, b, c and d.
 fn ballots_of(election: Election) -> List<Text> {
@@ -14,18 +14,20 @@ fn ballots_of(election: Election) -> List<Text> {
 }
 
 test "a split gets the contests of its districts, in the election's order" {
-  expect ballots_of(Election {
-    contests: [contest("trustee", "school", "C D"), contest("mayor", "city", "B A")],
-  }) == ["mayor:BA", "trustee:CD mayor:BA", "trustee:CD", ""]
+  expect ballots_of(election_of([
+    contest("trustee", "school", "C D"),
+    contest("mayor", "city", "B A"),
+  ])) == ["mayor:BA", "trustee:CD mayor:BA", "trustee:CD", ""]
 }
 
 test "a split in two of a contest's districts gets it once" {
-  expect ballots_of(Election { contests: [contest("bond", "city school", "")] })
+  expect ballots_of(election_of([contest("bond", "city school", "")]))
     == ["bond:", "bond:", "bond:", ""]
 }
 
 test "each contest that nobody would vote on is reported" {
-  expect ballots_of(Election {
-    contests: [contest("dam", "lake", ""), contest("lost", "", "A")],
-  }) fails Refused { problems: [:on_no_ballot("dam"), :on_no_ballot("lost")] }
+  expect ballots_of(election_of([
+    contest("dam", "lake", ""),
+    contest("lost", "", "A"),
+  ])) fails Refused { problems: [:on_no_ballot("dam"), :on_no_ballot("lost")] }
 }

@@ -2,7 +2,7 @@
 pub module
 
 import ./geography { Areas, AreasByUnit, Geography, Split, areas_at, areas_by_unit, lies_in }
-import ./problems { Place, Problem }
+import ./problems { Problem }
 import ./split_index { SplitIndex }
 
 // Districts that should cover an area exactly once, as wards do a city. The area is another
@@ -90,14 +90,12 @@ fn Division.problem_in(self, id: Text, split: Split) -> Problem? {
 
   holders = split.districts.filter(district => @districts.has(district))
   if @area is some(area) and not split.districts.has(area) {
-    return if holders.is_empty() { none } else { :outside_area(id, holders, area, place_of(split)) }
+    return if holders.is_empty() { none } else { :outside_area(id, holders, area, split.place()) }
   }
 
   match holders.size {
-    0 => :gap(id, place_of(split))
+    0 => :gap(id, split.place())
     1 => none
-    else => :overlap(id, holders, place_of(split))
+    else => :overlap(id, holders, split.place())
   }
 }
-
-fn place_of(split: Split) -> Place { Place { precinct: split.precinct, units: split.units } }

@@ -5,19 +5,32 @@ import json { Json }
 import ./coverage { Division }
 import ./geography { Geography }
 import ./problems { Part, Problem }
+import ./rotation { Rotation }
 
 pub data Election {
   divisions: Map<Text, Division> = Map(),
+  jurisdictions: Map<Text, Jurisdiction>,
   contests: List<Contest>,  // Every ballot has its contests in this order.
 }
 
 pub Election is Json
 
+// The rules for ordering the candidates of a jurisdiction's contests.
+pub data Jurisdiction { rotation: Rotation? = none }
+
 // A split votes on a contest if it's in any of these districts. A ballot question has no
 // candidates.
-pub data Contest { id: Text, title: Text, districts: Set<Text>, candidates: List<Candidate> = [] }
+pub data Contest {
+  id: Text,
+  title: Text,
+  jurisdiction: Text,
+  districts: Set<Text>,
+  candidates: List<Candidate> = [],
+}
 
 pub data Candidate { name: Text }
+
+pub fn Contest.names(self) -> List<Text> { @candidates.map(candidate => candidate.name) }
 
 // Finds the mistakes that show without working out any splits.
 internal fn Election.problems(self, map: Geography) -> List<Problem> {
@@ -29,18 +42,33 @@ internal fn Election.problems(self, map: Geography) -> List<Problem> {
     if division.area is some(area) { problems += unknown_districts(:division(id), [area], map) }
   }
 
+  for id, jurisdiction in @jurisdictions {
+    if jurisdiction.rotation is some(rotation) { problems += order_problems(id, rotation, map) }
+  }
+
   for contest in @contests { problems += contest.problems(map) }
   problems + repeats(@contests.map(contest => contest.id)).map(id => Problem.repeated_contest(id))
 }
 
 fn Contest.problems(self, map: Geography) -> List<Problem> {
-  names = @candidates.map(candidate => candidate.name)
+  names = @names()
   var problems = unknown_districts(:contest(@id), @districts.keys(), map)
   if @id.is_blank() or @title.is_blank() or names.any(name => name.is_blank()) {
     problems.push(:blank_text(@id))
   }
 
   problems + repeats(names).map(name => Problem.repeated_candidate(@id, name))
+}
+
+fn order_problems(jurisdiction: Text, rotation: Rotation, map: Geography) -> List<Problem> {
+  unknown = match rotation.by {
+    :precinct => rotation.order
+      .filter(id => not map.precincts.has(id))
+      .map(id => Problem.unknown_precinct(jurisdiction, id))
+    :district => unknown_districts(:jurisdiction(jurisdiction), rotation.order, map)
+  }
+
+  unknown + repeats(rotation.order).map(id => Problem.repeated_in_order(jurisdiction, id))
 }
 
 fn unknown_districts(part: Part, ids: [Text], map: Geography) -> List<Problem> {

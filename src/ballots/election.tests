@@ -1,4 +1,4 @@
-import ./helpers { areas, contest, words }
+import ./helpers { areas, contest, election_of, words }
 
 fn messages(election: Election) -> List<Text> {
   map = Geography { precincts: areas("P1: a b"), districts: areas("city: a b; north: a") }
@@ -6,20 +6,18 @@ fn messages(election: Election) -> List<Text> {
 }
 
 test "one person may run in two contests, and a question has no candidates" {
-  expect messages(Election {
-    contests: [
-      contest("mayor", "city", "A B"),
-      contest("clerk", "city", "A"),
-      contest("bond", "north", ""),
-    ],
-  }) == []
+  expect messages(election_of([
+    contest("mayor", "city", "A B"),
+    contest("clerk", "city", "A"),
+    contest("bond", "north", ""),
+  ])) == []
 }
 
 test "a misspelled district is reported wherever it's named" {
   division = Division { area: "cty", districts: Set.of(words("north soth")) }
   expect messages(Election {
+    ..election_of([contest("mayor", "city twon", "A")]),
     divisions: Map.of_pairs([("wards", division)]),
-    contests: [contest("mayor", "city twon", "A")],
   })
     == [
       "division wards names district soth, which isn't on the map",
@@ -29,9 +27,10 @@ test "a misspelled district is reported wherever it's named" {
 }
 
 test "a repeated contest or candidate is reported once" {
-  expect messages(Election {
-    contests: [contest("mayor", "city", "A B A A"), contest("mayor", "north", "C")],
-  }) == ["contest mayor lists A more than once", "more than one contest has the id mayor"]
+  expect messages(election_of([
+    contest("mayor", "city", "A B A A"),
+    contest("mayor", "north", "C"),
+  ])) == ["contest mayor lists A more than once", "more than one contest has the id mayor"]
 }
 
 test "nothing that's printed may be blank" {
@@ -41,6 +40,18 @@ test "nothing that's printed may be blank" {
     Contest { ..good, title: " " },
     Contest { ..good, candidates: [Candidate { name: "" }] },
   )
-  expect messages(Election { contests: [blank] })
+  expect messages(election_of([blank]))
     == ["contest \"{blank.id}\" has a blank id, title or candidate's name"]
+}
+
+test "a rotation's order has to name places on the map, once each" {
+  by_precinct = Rotation { by: :precinct, order: words("P1 city P1") }
+  expect messages(election_of([], Jurisdiction { rotation: by_precinct })) == [
+    "jurisdiction county names precinct city, which isn't on the map",
+    "the rotation of county lists P1 more than once",
+  ]
+
+  by_district = Rotation { by: :district, order: words("P1 city") }
+  expect messages(election_of([], Jurisdiction { rotation: by_district }))
+    == ["jurisdiction county names district P1, which isn't on the map"]
 }

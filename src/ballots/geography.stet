@@ -1,6 +1,8 @@
 // Precincts and districts as sets of map units, and the splits that they break into.
 pub module
 
+import ./problems { Place }
+
 // Each area's id, with the ids of the map units in it.
 pub type Areas = Map<Text, Set<Text>>
 
@@ -15,6 +17,9 @@ pub data Split {
 }
 
 pub fn Split.id(self) -> Text { "{@precinct}.{@number}" }
+
+// Splits aren't printed when there's a problem, so a message names the units instead.
+internal fn Split.place(self) -> Place { Place { precinct: @precinct, units: @units } }
 
 pub fn Split.is_in_any(self, districts: Set<Text>) -> Bool {
   claim result == any id in districts { @districts.has(id) }

@@ -1,5 +1,5 @@
 // Short ways for tests to write their inputs.
-import ./election { Candidate, Contest }
+import ./election { Candidate, Contest, Election, Jurisdiction }
 import ./geography { Areas }
 
 // Reads text such as "P1: a b; P2: c".
@@ -19,7 +19,13 @@ pub fn contest(id: Str, districts: Str, names: Str) -> Contest {
   Contest {
     id,
     title: id.upper_ascii(),
+    jurisdiction: "county",
     districts: Set.of(words(districts)),
     candidates: words(names).map(name => Candidate { name }),
   }
+}
+
+// An election whose one jurisdiction, which `contest` names, has these rules.
+pub fn election_of(contests: [Contest], rules: Jurisdiction = Jurisdiction {}) -> Election {
+  Election { jurisdictions: Map.of_pairs([("county", rules)]), contests }
 }

@@ -1,4 +1,6 @@
-import ./helpers { areas, contest }
+import ./election { Jurisdiction }
+import ./helpers { areas, contest, election_of }
+import ./rotation { Rotation }
 
 test "rows are gathered into areas, and a repeated row changes nothing" {
   expect read_areas("precinct,unit\nP1,a\nP2,c\nP1,b\nP1,a\n", "precinct")
@@ -25,8 +27,13 @@ test "a damaged map file is refused" {
 }
 
 test "an election is read from JSON" {
-  text = `{"contests": [{"id": "mayor", "title": "MAYOR", "districts": ["city"], "candidates": [{"name": "A"}]}]}`
-  expect read_election(text).contests == [contest("mayor", "city", "A")]
+  text = """
+    \{"jurisdictions": \{"county": \{"rotation": \{"by": "precinct", "order": ["P2", "P1"]}}},
+     "contests": [\{"id": "mayor", "title": "MAYOR", "jurisdiction": "county",
+                   "districts": ["city"], "candidates": [\{"name": "A"}]}]}
+    """
+  rules = Jurisdiction { rotation: Rotation { by: :precinct, order: ["P2", "P1"], count: :voting } }
+  expect read_election(text) == election_of([contest("mayor", "city", "A")], rules)
 }
 
 test "a misspelled field is refused" {

@@ -34,7 +34,8 @@ pub fn generate(election: Election, map: Geography) -> Plan fails Refused {
 
   claim if succeeds {
     result.every_split(
-      (split, ballot) => map.agrees_with(split) and is_ballot_for(ballot, split, election.contests)
+      (split, ballot) => map.agrees_with(split)
+        and is_ballot_for(ballot, split, election.contests, election, map.splits())
     )
   }
 

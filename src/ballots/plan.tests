@@ -1,6 +1,6 @@
 import ./coverage { Division }
 import ./election { Contest }
-import ./helpers { areas, contest, words }
+import ./helpers { areas, contest, election_of, words }
 
 fn small_map() -> Geography {
   Geography {
@@ -14,7 +14,7 @@ fn outline(plan: Plan) -> List<Text> {
 }
 
 test "splits with the same ballot share a style, even if their districts or precincts differ" {
-  election = Election { contests: [contest("mayor", "city", "A B"), contest("ward", "north", "C")] }
+  election = election_of([contest("mayor", "city", "A B"), contest("ward", "north", "C")])
   plan = generate(election, small_map())
   expect outline(plan) == ["1: P1.1", "2: P1.2 P2.1 P2.2"]
   expect plan.without_ballot.map(split => split.id()) == ["P3.1"]
@@ -23,20 +23,20 @@ test "splits with the same ballot share a style, even if their districts or prec
 test "different contests are different styles, even with the same title and names" {
   north = contest("ward", "north", "A B")
   south = Contest { ..north, id: "other", districts: Set.of(words("south")) }
-  expect outline(generate(Election { contests: [north, south] }, small_map()))
+  expect outline(generate(election_of([north, south]), small_map()))
     == ["1: P1.1", "2: P1.2 P2.1 P2.2"]
 }
 
 test "an election with no contests has no styles" {
-  plan = generate(Election { contests: [] }, small_map())
+  plan = generate(election_of([]), small_map())
   expect plan.styles == [] and plan.without_ballot.size == 5
 }
 
 test "a gap stops every style, even where no contest depends on it" {
   wards = Division { districts: Set.of(words("north south")) }
   election = Election {
+    ..election_of([contest("mayor", "city", "A")]),
     divisions: Map.of_pairs([("wards", wards)]),
-    contests: [contest("mayor", "city", "A")],
   }
 
   expect generate(election, small_map()) fails Refused { problems: [:gap("wards", _)] }

@@ -15,9 +15,15 @@ pub type Problem =
   | repeated_candidate(contest: Text, name: Text)
   | blank_text(contest: Text)
   | on_no_ballot(contest: Text)
+  | unknown_jurisdiction(contest: Text, jurisdiction: Text)
+  | unknown_precinct(jurisdiction: Text, precinct: Text)
+  | repeated_in_order(jurisdiction: Text, id: Text)
+  | precinct_not_in_order(jurisdiction: Text, precinct: Text)
+  | no_district_in_order(jurisdiction: Text, place: Place)
+  | districts_in_order_overlap(jurisdiction: Text, districts: List<Text>, place: Place)
 
 // A part of the election's definition, with its id.
-pub type Part = division(Text) | contest(Text)
+pub type Part = division(Text) | jurisdiction(Text) | contest(Text)
 
 pub data Place { precinct: Text, units: List<Text> }
 
@@ -38,6 +44,18 @@ pub Problem is Shown {
       :repeated_candidate(contest, name) => "contest {contest} lists {name} more than once"
       :blank_text(contest) => "contest \"{contest}\" has a blank id, title or candidate's name"
       :on_no_ballot(contest) => "contest {contest} would be on no ballot"
+      :unknown_jurisdiction(contest, jurisdiction) =>
+        "contest {contest} names jurisdiction {jurisdiction}, which isn't defined"
+      :unknown_precinct(jurisdiction, precinct) =>
+        "jurisdiction {jurisdiction} names precinct {precinct}, which isn't on the map"
+      :repeated_in_order(jurisdiction, id) =>
+        "the rotation of {jurisdiction} lists {id} more than once"
+      :precinct_not_in_order(jurisdiction, precinct) =>
+        "the rotation of {jurisdiction} leaves out precinct {precinct}, which votes on its contests"
+      :no_district_in_order(jurisdiction, place) =>
+        "gap: no district in the rotation of {jurisdiction} has {place}"
+      :districts_in_order_overlap(jurisdiction, districts, place) =>
+        "overlap: districts {districts.join(", ")} in the rotation of {jurisdiction} share {place}"
     }
   }
 }
@@ -46,6 +64,7 @@ pub Part is Shown {
   fn text(self) -> Text {
     match self {
       :division(id) => "division {id}"
+      :jurisdiction(id) => "jurisdiction {id}"
       :contest(id) => "contest {id}"
     }
   }
