@@ -34,7 +34,7 @@ pub spec fn shows(
   splits: [Split],
 ) -> Bool {
   rules = election.jurisdictions.get(contest.jurisdiction) else return false
-  names = contest.names()
+  names = rules.names.arrange(contest) catch _ { return false }
   is_in_order = match rules.rotation {
     none => printed.candidates == names
     some(rotation) => any steps: Size {
@@ -101,7 +101,7 @@ fn print_contest(contest: Contest, election: Election, index: SplitIndex) -> Map
   voting = index.within(contest.districts)
   if voting.is_empty() { fail Refused { problems: [:on_no_ballot(contest.id)] } }
 
-  names = contest.names()
+  names = rules.names.arrange(contest)
   steps = rules.rotation.map(
     rotation => rotation.steps_by_split(contest.jurisdiction, contest.districts, index)
   )

@@ -4,6 +4,7 @@ pub module
 import json { Json }
 import ./coverage { Division }
 import ./geography { Geography }
+import ./name_order { NameOrder }
 import ./problems { Part, Problem }
 import ./rotation { Rotation }
 
@@ -16,7 +17,7 @@ pub data Election {
 pub Election is Json
 
 // The rules for ordering the candidates of a jurisdiction's contests.
-pub data Jurisdiction { rotation: Rotation? = none }
+pub data Jurisdiction { names: NameOrder = :as_listed, rotation: Rotation? = none }
 
 // A split votes on a contest if it's in any of these districts. A ballot question has no
 // candidates.
@@ -28,7 +29,8 @@ pub data Contest {
   candidates: List<Candidate> = [],
 }
 
-pub data Candidate { name: Text }
+// A sort name, such as "Lee, Ann", is only needed where the jurisdiction sorts names.
+pub data Candidate { name: Text, sort_name: Text? = none }
 
 pub fn Contest.names(self) -> List<Text> { @candidates.map(candidate => candidate.name) }
 
@@ -43,6 +45,11 @@ internal fn Election.problems(self, map: Geography) -> List<Problem> {
   }
 
   for id, jurisdiction in @jurisdictions {
+    if jurisdiction.names.letters() is some(letters) {
+      problems += repeats(letters.map(letter => "{letter}"))
+        .map(letter => Problem.repeated_letter(id, letter))
+    }
+
     if jurisdiction.rotation is some(rotation) { problems += order_problems(id, rotation, map) }
   }
 

@@ -55,3 +55,8 @@ test "a rotation's order has to name places on the map, once each" {
   expect messages(election_of([], Jurisdiction { rotation: by_district }))
     == ["jurisdiction county names district P1, which isn't on the map"]
 }
+
+test "an alphabet can't repeat a letter" {
+  expect messages(election_of([], Jurisdiction { names: :alphabet("ABCa") }))
+    == ["the alphabet of county has a more than once"]
+}

@@ -16,6 +16,10 @@ pub type Problem =
   | blank_text(contest: Text)
   | on_no_ballot(contest: Text)
   | unknown_jurisdiction(contest: Text, jurisdiction: Text)
+  | no_sort_name(contest: Text, name: Text)
+  | not_in_alphabet(contest: Text, name: Text, letter: Char)
+  | tied_names(contest: Text, first: Text, second: Text)
+  | repeated_letter(jurisdiction: Text, letter: Text)
   | unknown_precinct(jurisdiction: Text, precinct: Text)
   | repeated_in_order(jurisdiction: Text, id: Text)
   | precinct_not_in_order(jurisdiction: Text, precinct: Text)
@@ -46,6 +50,13 @@ pub Problem is Shown {
       :on_no_ballot(contest) => "contest {contest} would be on no ballot"
       :unknown_jurisdiction(contest, jurisdiction) =>
         "contest {contest} names jurisdiction {jurisdiction}, which isn't defined"
+      :no_sort_name(contest, name) => "contest {contest} can't sort {name}, who has no sort_name"
+      :not_in_alphabet(contest, name, letter) =>
+        "contest {contest} can't sort {name}, since its jurisdiction's alphabet has no {letter}"
+      :tied_names(contest, first, second) =>
+        "contest {contest} can't sort {first} and {second}, since their sort names tie"
+      :repeated_letter(jurisdiction, letter) =>
+        "the alphabet of {jurisdiction} has {letter} more than once"
       :unknown_precinct(jurisdiction, precinct) =>
         "jurisdiction {jurisdiction} names precinct {precinct}, which isn't on the map"
       :repeated_in_order(jurisdiction, id) =>
