@@ -10,13 +10,16 @@ import ./ballots/report
 
 // Works out an election's ballot styles, and prints them with their precinct splits.
 data Options {
-  election: cli.File,   // the contests and rules, as JSON
-  precincts: cli.File,  // CSV with the columns precinct and unit
-  districts: cli.File,  // CSV with the columns district and unit
+  election: cli.File,      // the contests and rules, as JSON
+  precincts: cli.File,     // CSV with the columns precinct and unit
+  districts: cli.File,     // CSV with the columns district and unit
+  format: Format = :text,  // text to proofread, csv for each unit's style, or json for everything
 }
 
+type Format = text | csv | json
+
 Options is cli.Cli {
-  election as "ELECTION", precincts as "PRECINCTS", districts as "DISTRICTS"
+  election as "ELECTION", precincts as "PRECINCTS", districts as "DISTRICTS", format as "--format"
 }
 
 type Unreadable { message: Text }
@@ -33,7 +36,12 @@ fn run(options: Options) -> Text {
     districts: read_file(options.districts, text => input.read_areas(text, "district")),
   }
 
-  report.as_text(generate(election, map))
+  plan = generate(election, map)
+  match options.format {
+    :text => report.as_text(plan)
+    :csv => report.as_csv(plan)
+    :json => report.as_json(plan)
+  }
 }
 
 fn complain(message: Str) {

@@ -1,4 +1,5 @@
 // These tests run the real main on a simulated machine.
+import json
 import server/scenarios { CommandResult, run_command, start_command, write_file }
 
 const election: Str = embed "../example/election.json"
@@ -19,6 +20,48 @@ fn with_example(scene: fn()) {
 test "the example's styles are printed" with scenarios {
   with_example(() => {
     expect run_command("e p d") == CommandResult { stdout: styles }
+  })
+}
+
+const small_plan: Str = """
+  \{"styles": [\{"number": 1,
+                "ballot": [\{"id": "m", "title": "Mayor", "candidates": ["B", "A"]}],
+                "splits": [\{"precinct": "Elm, North", "number": 2, "districts": ["city"], "units": ["2"]}]}],
+   "without_ballot": [\{"precinct": "Elm, North", "number": 1, "districts": [], "units": ["1"]}]}
+  """
+
+// Only part of the precinct votes, and its id needs quotes in CSV.
+fn write_small_election() {
+  write_file("p", "precinct,unit\n\"Elm, North\",1\n\"Elm, North\",2\n")
+  write_file("d", "district,unit\ncity,2\n")
+  write_file(
+    "e",
+    `{"jurisdictions": {"city": {}}, "contests": [{"id": "m", "title": "Mayor", "jurisdiction": "city", "districts": ["city"], "candidates": [{"name": "B"}, {"name": "A"}]}]}`,
+  )
+}
+
+test "each format has the splits with no ballot too" with scenarios {
+  with_example(() => {
+    write_small_election()
+    expect run_command("e p d").stdout == """
+      1 style for 2 splits
+
+      Style 1
+        Split Elm, North.2 (1 unit in city)
+        Mayor [m]: B / A
+
+      No ballot
+        Split Elm, North.1 (1 unit in no district)
+
+      """
+    expect run_command("e p d --format csv").stdout == """
+      unit,precinct,split,style
+      2,"Elm, North","Elm, North.2",1
+      1,"Elm, North","Elm, North.1",
+
+      """
+    expect json.parse(run_command("e p d --format json").stdout).root().tree()
+      == json.parse(small_plan).root().tree()
   })
 }
 

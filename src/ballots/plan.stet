@@ -1,10 +1,11 @@
 // The library's entry point. `generate` turns an election and its map into numbered ballot styles.
 pub module
 
+import json { Json }
 import ./ballot { Ballot, ballots_for, is_ballot_for }
 import ./coverage { covers, overlap_nowhere, precinct_problems }
 import ./election { Election }
-import ./geography { Geography, Split, has_split_for }
+import ./geography { Geography, Split }
 import ./problems { Refused }
 import ./split_index { SplitIndex }
 
@@ -13,6 +14,10 @@ pub data Style { number: Int, ballot: Ballot, splits: List<Split> }
 
 // `without_ballot` has the splits that have no contest in this election.
 pub data Plan { styles: List<Style>, without_ballot: List<Split> }
+
+pub Plan is Json
+
+pub data UnknownUnit { unit: Text }
 
 // Says of every split in the plan, and of the ballot that it gets, that they pass a test.
 pub spec fn Plan.every_split(self, holds: fn(Split, Ballot) -> Bool) -> Bool {
@@ -23,6 +28,15 @@ pub spec fn Plan.every_split(self, holds: fn(Split, Ballot) -> Bool) -> Bool {
 
 pub spec fn Plan.has_split(self, split: Split) -> Bool {
   @without_ballot.has(split) or any style in @styles { style.splits.has(split) }
+}
+
+// Returns the style for the voters of a map unit, or none if they have no ballot. Fails for a unit
+// that isn't on the map. It searches the whole plan, so for many units, loop over `styles` instead.
+pub fn Plan.style_for(self, unit: Text) -> read Style? fails UnknownUnit {
+  if @without_ballot.any(split => split.units.has(unit)) { return none }
+  at = @styles.find_where(style => style.splits.any(split => split.units.has(unit)))
+    else fail UnknownUnit { unit }
+  @styles[at]
 }
 
 // Fails with the problems that it finds, and then issues nothing.

@@ -41,3 +41,11 @@ test "a gap stops every style, even where no contest depends on it" {
 
   expect generate(election, small_map()) fails Refused { problems: [:gap("wards", _)] }
 }
+
+test "a unit's style is found, and a unit with no ballot is told from one that's unknown" {
+  plan =
+    generate(election_of([contest("x", "north", "A"), contest("y", "south", "B")]), small_map())
+  expect plan.style_for("d")?.number == 2
+  expect plan.style_for("e") is none
+  expect plan.style_for("z") fails UnknownUnit { unit: "z" }
+}

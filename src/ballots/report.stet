@@ -1,6 +1,8 @@
 // Writes a plan out, for people or for other programs.
 pub module
 
+import csv
+import json
 import printf
 import ./ballot { BallotContest }
 import ./geography { Split }
@@ -19,6 +21,24 @@ pub fn as_text(plan: Plan) -> Text {
   if not plan.without_ballot.is_empty() { text.add("\nNo ballot\n") }
   for split in plan.without_ballot { add_line(edit text, describe_split(split)) }
   text
+}
+
+// Has a row for each map unit, to join with a voter file. The style is empty if there's no ballot.
+pub fn as_csv(plan: Plan) -> Text {
+  var table = csv.Writer.for_programs(',', line_ending: :lf)
+  table.write_row(["unit", "precinct", "split", "style"])
+  for style in plan.styles { add_rows(edit table, style.splits, "{style.number}") }
+  add_rows(edit table, plan.without_ballot, "")
+  table.take_text()
+}
+
+// Has the whole plan.
+pub fn as_json(plan: Plan) -> Text { "{json.pretty(json.encode(plan))}\n" }
+
+fn add_rows(edit table: csv.Writer, splits: [Split], style: Str) {
+  for split in splits {
+    for unit in split.units { table.write_row([unit, split.precinct, split.id(), style]) }
+  }
 }
 
 // A line break in a name could otherwise pass for another line of the report.
