@@ -4,6 +4,7 @@ import io
 import printf
 import ./ballots/input
 import ./ballots/geography { Geography }
+import ./ballots/numbering { Numbering }
 import ./ballots/plan { generate }
 import ./ballots/problems { Refused }
 import ./ballots/report
@@ -14,6 +15,7 @@ data Options {
   precincts: cli.File,     // CSV with the columns precinct and unit
   districts: cli.File,     // CSV with the columns district and unit
   format: Format = :text,  // text to proofread, csv for each unit's style, or json for everything
+  previous: cli.File?,     // the last run's JSON output, whose style numbers are kept
 }
 
 type Format = text | csv | json
@@ -36,7 +38,12 @@ fn run(options: Options) -> Text {
     districts: read_file(options.districts, text => input.read_areas(text, "district")),
   }
 
-  plan = generate(election, map)
+  previous = match options.previous {
+    some(file) => Numbering.of(read_file(file, input.read_plan))
+    none => Numbering()
+  }
+
+  plan = generate(election, map, previous)
   match options.format {
     :text => report.as_text(plan)
     :csv => report.as_csv(plan)

@@ -27,7 +27,8 @@ const small_plan: Str = """
   \{"styles": [\{"number": 1,
                 "ballot": [\{"id": "m", "title": "Mayor", "candidates": ["B", "A"]}],
                 "splits": [\{"precinct": "Elm, North", "number": 2, "districts": ["city"], "units": ["2"]}]}],
-   "without_ballot": [\{"precinct": "Elm, North", "number": 1, "districts": [], "units": ["1"]}]}
+   "without_ballot": [\{"precinct": "Elm, North", "number": 1, "districts": [], "units": ["1"]}],
+   "next_number": 2}
   """
 
 // Only part of the precinct votes, and its id needs quotes in CSV.
@@ -62,6 +63,24 @@ test "each format has the splits with no ballot too" with scenarios {
       """
     expect json.parse(run_command("e p d --format json").stdout).root().tree()
       == json.parse(small_plan).root().tree()
+  })
+}
+
+test "after a correction, only the ballots that changed get new numbers" with scenarios {
+  with_example(() => {
+    write_file("first", run_command("e p d --format json").stdout)
+    write_file("e", election.replace("Dev Rao", "Devi Rao"))
+    report = run_command("e p d --previous first").stdout
+    expect report.lines().filter(line => line.starts_with("Style")).join(", ")
+      == "Style 1, Style 4, Style 5, Style 6, Style 7"
+  })
+}
+
+test "an empty previous file doesn't pass for a first run" with scenarios {
+  with_example(() => {
+    write_file("first", "")
+    result = run_command("e p d --previous first")
+    expect result.exit_code == 2 and result.stdout == ""
   })
 }
 

@@ -6,6 +6,7 @@ import json
 import unicode
 import ./election { Election }
 import ./geography { Areas }
+import ./plan { Plan }
 
 // The text isn't in the right format. The message says where, and why.
 pub data Malformed { message: Text }
@@ -46,4 +47,9 @@ fn id_in(rows: csv.Reader, column: Size) -> Str {
 // Reads JSON. An unknown field is refused, since a misspelled rule would otherwise be ignored.
 pub fn read_election(text: Str) -> Election fails Malformed {
   json.decode_strict<Election>(text) catch e { fail Malformed { message: "{e}" } }
+}
+
+// Reads what `report.as_json` wrote.
+pub fn read_plan(text: Str) -> Plan fails Malformed {
+  json.decode_strict<Plan>(text) catch e { fail Malformed { message: "{e}" } }
 }

@@ -6,16 +6,20 @@ import ./ballot { Ballot, ballots_for, is_ballot_for }
 import ./coverage { covers, overlap_nowhere, precinct_problems }
 import ./election { Election }
 import ./geography { Geography, Split }
+import ./numbering { Numbering }
 import ./problems { Refused }
 import ./split_index { SplitIndex }
 
 // One distinct ballot, and the splits that vote on it.
 pub data Style { number: Int, ballot: Ballot, splits: List<Split> }
 
-// `without_ballot` has the splits that have no contest in this election.
-pub data Plan { styles: List<Style>, without_ballot: List<Split> }
+pub data Plan {
+  styles: List<Style>,          // These are in order of number.
+  without_ballot: List<Split>,  // These have no contest in this election.
+  next_number: Int,             // No run has used this number, or a higher one.
+}
 
-pub Plan is Json
+pub Plan is Json { is_saved = true }
 
 pub data UnknownUnit { unit: Text }
 
@@ -30,6 +34,12 @@ pub spec fn Plan.has_split(self, split: Split) -> Bool {
   @without_ballot.has(split) or any style in @styles { style.splits.has(split) }
 }
 
+pub spec fn Plan.continues(self, previous: Numbering) -> Bool {
+  @next_number >= previous.next and every style in @styles {
+    previous.allows(style.ballot, style.number) and 1 <= style.number < @next_number
+  }
+}
+
 // Returns the style for the voters of a map unit, or none if they have no ballot. Fails for a unit
 // that isn't on the map. It searches the whole plan, so for many units, loop over `styles` instead.
 pub fn Plan.style_for(self, unit: Text) -> read Style? fails UnknownUnit {
@@ -39,8 +49,10 @@ pub fn Plan.style_for(self, unit: Text) -> read Style? fails UnknownUnit {
   @styles[at]
 }
 
-// Fails with the problems that it finds, and then issues nothing.
-pub fn generate(election: Election, map: Geography) -> Plan fails Refused {
+// To keep the numbers of an earlier plan, pass `Numbering.of(earlier)`. Fails with the problems
+// that it finds, and then issues nothing.
+pub fn generate(election: Election, map: Geography, previous: Numbering = Numbering()) -> Plan
+    fails Refused {
   // Each voter is in a split of their own precinct and districts, which gets the right ballot.
   claim if succeeds {
     every split in map.splits() { result.has_split(split) }
@@ -57,6 +69,9 @@ pub fn generate(election: Election, map: Geography) -> Plan fails Refused {
   claim if succeeds { result.styles.all_distinct(style => style.ballot) }
   claim if succeeds { result.styles.all_distinct(style => style.number) }
 
+  // A ballot keeps its number, and no number that was ever used passes to another ballot.
+  claim if succeeds { result.continues(previous) }
+
   // Nothing is issued for a map with a gap or an overlap.
   claim if succeeds { overlap_nowhere(map.precincts) }
   claim if succeeds {
@@ -71,7 +86,7 @@ pub fn generate(election: Election, map: Geography) -> Plan fails Refused {
 
   index = SplitIndex(map.splits())
   check_input(election, map, index)
-  into_styles(index.splits, ballots_for(election, index))
+  into_styles(index.splits, ballots_for(election, index), previous)
 }
 
 fn check_input(election: Election, map: Geography, index: SplitIndex) fails Refused {
@@ -91,24 +106,51 @@ fn check_input(election: Election, map: Geography, index: SplitIndex) fails Refu
   if not problems.is_empty() { fail Refused { problems } }
 }
 
-// Numbers the styles from 1, in the order of their first splits.
-fn into_styles(splits: [Split], ballots: [Ballot]) -> Plan {
+// New styles are numbered in the order of their first splits.
+fn into_styles(splits: [Split], ballots: [Ballot], previous: Numbering) -> Plan fails Refused {
   proved require splits.size == ballots.size
-  claim every split in splits { result.has_split(split) }
-  claim result.every_split((split, ballot) => gets(split, ballot, splits, ballots))
-  claim result.styles.all_distinct(style => style.ballot)
-  claim result.styles.all_distinct(style => style.number)
+  claim if succeeds {
+    every split in splits { result.has_split(split) }
+  }
+
+  claim if succeeds {
+    result.every_split((split, ballot) => gets(split, ballot, splits, ballots))
+  }
+
+  claim if succeeds { result.styles.all_distinct(style => style.ballot) }
+  claim if succeeds { result.styles.all_distinct(style => style.number) }
+  claim if succeeds { result.continues(previous) }
 
   groups = group_by_ballot(splits, ballots)
   without_ballot = groups.get(Ballot()) else List<Split>()
-  voting = groups.entry_list().filter(group => not group.key.is_empty())
-  styles = List.filled_by(voting.size, at => Style {
-    number: at + 1,
-    ballot: voting[at].key,
-    splits: voting[at].value,
+  distinct = groups.keys().filter(ballot => not ballot.is_empty())
+  (numbers, next_number) = previous.assign(distinct)
+  styles = List.filled_by(distinct.size, at => Style {
+    number: numbers[at],
+    ballot: distinct[at],
+    splits: groups[distinct[at]],
   })
 
-  Plan { styles, without_ballot }
+  prove every at, ballot in distinct { styles[at].splits == groups[ballot] }
+  prove every at, split in splits {
+    without_ballot.has(split) or any style in styles { style.splits.has(split) }
+  } by {
+    prove ballots[at].is_empty() or distinct.has(ballots[at])
+  }
+
+  Plan { styles: in_number_order(styles), without_ballot, next_number }
+}
+
+fn in_number_order(styles: [Style]) -> List<Style> {
+  claim every style in result { styles.has(style) }
+  claim every style in styles { result.has(style) }
+  claim result.all_distinct(style => style.ballot) == styles.all_distinct(style => style.ballot)
+  claim result.all_distinct(style => style.number) == styles.all_distinct(style => style.number)
+
+  sorted = styles.sorted_by(style => style.number)
+  proof permutation_distinct(sorted, styles, style => style.ballot)
+  proof permutation_distinct(sorted, styles, style => style.number)
+  sorted
 }
 
 spec fn gets(split: Split, ballot: Ballot, splits: [Split], ballots: [Ballot]) -> Bool {

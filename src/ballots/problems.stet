@@ -25,6 +25,7 @@ pub type Problem =
   | precinct_not_in_order(jurisdiction: Text, precinct: Text)
   | no_district_in_order(jurisdiction: Text, place: Place)
   | districts_in_order_overlap(jurisdiction: Text, districts: List<Text>, place: Place)
+  | damaged_numbering(number: Int)
 
 // A part of the election's definition, with its id.
 pub type Part = division(Text) | jurisdiction(Text) | contest(Text)
@@ -67,6 +68,7 @@ pub Problem is Shown {
         "gap: no district in the rotation of {jurisdiction} has {place}"
       :districts_in_order_overlap(jurisdiction, districts, place) =>
         "overlap: districts {districts.join(", ")} in the rotation of {jurisdiction} share {place}"
+      :damaged_numbering(number) => "the previous plan is damaged: its number {number} is out of range, or it or its ballot is repeated"
     }
   }
 }

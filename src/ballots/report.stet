@@ -32,7 +32,7 @@ pub fn as_csv(plan: Plan) -> Text {
   table.take_text()
 }
 
-// Has the whole plan.
+// Has the whole plan, which `input.read_plan` reads back.
 pub fn as_json(plan: Plan) -> Text { "{json.pretty(json.encode(plan))}\n" }
 
 fn add_rows(edit table: csv.Writer, splits: [Split], style: Str) {

@@ -1,0 +1,83 @@
+// Keeps style numbers stable from one run to the next, so that printed ballots stay valid.
+pub module
+
+import ./ballot { Ballot }
+import ./plan { Plan }
+import ./problems { Refused }
+
+// The numbers of a run's ballots. Those below `next` that no ballot has are retired.
+pub type Numbering { pub readonly numbers: Map<Ballot, Int>, pub readonly next: Int }
+  claim @next >= 1
+  claim is_one_to_one(@numbers, @next)
+
+spec fn is_one_to_one(numbers: Map<Ballot, Int>, next: Int) -> Bool {
+  every ballot, number in numbers {
+    1 <= number < next
+      and every other, its_number in numbers { other == ballot or its_number != number }
+  }
+}
+
+// The numbering before any run.
+pub fn Numbering.new() -> Numbering {
+  claim result.numbers.is_empty() and result.next == 1
+
+  Numbering { numbers: Map(), next: 1 }
+}
+
+// Fails if the plan's numbers contradict each other, which takes an edit by hand.
+pub fn Numbering.of(plan: Plan) -> Numbering fails Refused {
+  claim if succeeds {
+    every style in plan.styles { result.numbers.get(style.ballot) == style.number }
+  }
+
+  claim if succeeds { result.next == plan.next_number }
+
+  if plan.next_number < 1 { fail damaged(plan.next_number) }
+  var numbers = Map<Ballot, Int>(), used = Set<Int>()
+  for done, style in plan.styles {
+    invariant is_one_to_one(numbers, plan.next_number)
+    invariant every _, number in numbers { used.has(number) }
+    invariant every earlier in plan.styles[..done] { numbers.get(earlier.ballot) == earlier.number }
+
+    is_repeat = used.has(style.number) or numbers.has(style.ballot)
+    if is_repeat or not 1 <= style.number < plan.next_number { fail damaged(style.number) }
+    numbers[style.ballot] = style.number
+    used.add(style.number)
+  }
+
+  Numbering { numbers, next: plan.next_number }
+}
+
+fn damaged(number: Int) -> Refused { Refused { problems: [:damaged_numbering(number)] } }
+
+// A ballot that had a number still has it, and a new ballot has one that was never used.
+pub spec fn Numbering.allows(self, ballot: Ballot, number: Int) -> Bool {
+  if @numbers.get(ballot) is some(had) { number == had } else { number >= @next }
+}
+
+// Returns a number for each ballot, and the next number that's free after that.
+internal fn Numbering.assign(self, ballots: [Ballot]) -> (List<Int>, Int) fails Refused {
+  proved require ballots.all_distinct(ballot => ballot)
+  claim if succeeds {
+    (numbers, next) = result
+    numbers.size == ballots.size
+      and next >= @next
+      and numbers.all_distinct(number => number)
+      and every at, number in numbers { 1 <= number < next and @allows(ballots[at], number) }
+  }
+
+  var numbers = List<Int>(), next = @next
+  for done, ballot in ballots {
+    invariant numbers.size == done and next >= @next and numbers.all_distinct(number => number)
+    invariant every at, number in numbers { 1 <= number < next and @allows(ballots[at], number) }
+
+    if @numbers.get(ballot) is some(had) {
+      numbers.push(had)
+    } else {
+      numbers.push(next)
+      next = next.checked_add(1) else fail damaged(@next)
+    }
+  }
+
+  (numbers, next)
+}

@@ -1,0 +1,60 @@
+import ./election { Contest }
+import ./geography { Geography }
+import ./helpers { areas, contest, election_of }
+import ./plan { Style, generate }
+
+fn run(contests: [Contest], previous: Plan? = none) -> Plan {
+  map = Geography { precincts: areas("P1: a; P2: b; P3: c"), districts: areas("x: a; y: b; z: c") }
+  generate(
+    election_of(contests),
+    map,
+    if previous is some(plan) { Numbering.of(plan) } else { Numbering() },
+  )
+}
+
+fn outline(plan: Plan) -> Text {
+  plan.styles.map(style => "{style.number}={style.ballot[0].id}").join(" ")
+}
+
+test "a new ballot comes after the others, which keep their numbers" {
+  first = run([contest("y", "y", "A"), contest("z", "z", "A")])
+  contests = [contest("x", "x", "A"), contest("y", "y", "A"), contest("z", "z", "A")]
+  expect outline(first) == "1=y 2=z"
+  expect outline(run(contests, first)) == "1=y 2=z 3=x"
+  expect outline(run(contests)) == "1=x 2=y 3=z"
+}
+
+test "any change to what's printed takes a new number" {
+  was = contest("x", "x", "A B")
+  changed = each(contest("x", "x", "B A"), contest("x", "x", "A"), Contest { ..was, title: "New" })
+  expect outline(run([changed], run([was]))) == "2=x"
+}
+
+test "a retired number isn't used again, even several runs later" {
+  first = run([contest("x", "x", "A"), contest("y", "y", "A")])
+  second = run([], first)
+  expect outline(run([contest("z", "z", "A")], second)) == "3=z"
+}
+
+test "a run with no changes gives the same plan" {
+  contests = [contest("x", "x z", "A"), contest("y", "y", "A")]
+  expect run(contests, run(contests)) == run(contests)
+}
+
+test "a previous plan whose numbers contradict each other is refused" {
+  var plan = run([contest("x", "x", "A"), contest("y", "y", "A")])
+  match each(0..5) {
+    0 => plan.styles[1].number = 1
+    1 => plan.styles[1].ballot = plan.styles[0].ballot
+    2 => plan.styles[0].number = 0
+    3 => plan.next_number = 2
+    else => plan = Plan { styles: [], without_ballot: [], next_number: 0 }
+  }
+
+  expect Numbering.of(plan) fails Refused { problems: [:damaged_numbering(_)] }
+}
+
+test "a next number that leaves no room is refused" {
+  full = Plan { styles: [], without_ballot: [], next_number: Int.max_value() }
+  expect run([contest("x", "x", "A")], full) fails Refused { problems: [:damaged_numbering(_)] }
+}
