@@ -1,0 +1,98 @@
+#!/usr/bin/env python3
+"""Runs the built program, $PROGRAM, on a map the size of a very large county, and checks the ballot
+of every unit. The map is a square grid, and an argument sets its side: 720 is about a large state."""
+import csv
+import json
+import os
+import subprocess
+import sys
+import time
+
+side = int(sys.argv[1]) if len(sys.argv) > 1 else 300
+units = [(x, y) for x in range(side) for y in range(side)]
+
+# Each layer tiles the map with districts of one width and height, which cut across the precincts.
+layers = {"county": (side, side), "congress": (101, 97), "senate": (131, 73), "assembly": (67, 83),
+          "school": (31, 37), "water": (53, 47), "city": (34, 38), "ward": (17, 19)}
+
+
+def precinct_of(x, y):
+    return f"P{x // 4}-{y // 5}"
+
+
+def districts_of(x, y):
+    return [f"{name}-{x // width}-{y // height}" for name, (width, height) in layers.items()]
+
+
+def write_areas(path, column, rows):
+    with open(path, "w") as file:
+        file.write(f"{column},unit\n")
+        file.writelines(f"{area},{x}-{y}\n" for area, x, y in rows)
+
+
+def run(*options):
+    start = time.monotonic()
+    result = subprocess.run([os.environ["PROGRAM"], "election.json", "precincts.csv", "districts.csv", *options],
+                            capture_output=True, text=True)
+    print(f"{' '.join(options)}: {time.monotonic() - start:.1f} s")
+    return result
+
+
+precincts_in = {}
+wards_in = {}
+for x, y in units:
+    *others, city, ward = districts_of(x, y)
+    wards_in.setdefault(city, set()).add(ward)
+    for district in [*others, city, ward]:
+        precincts_in.setdefault(district, set()).add(precinct_of(x, y))
+
+order = sorted(precincts_in["county-0-0"], reverse=True)
+contests = [{"id": f"{district}/{seat}", "title": "Office", "jurisdiction": "county", "districts": [district],
+             "candidates": [{"name": f"Candidate {n}"} for n in range(2 + (at + seat) % 7)]}
+            for at, district in enumerate(precincts_in) for seat in range(15 if district == "county-0-0" else 1)]
+divisions = {city: {"area": city, "districts": sorted(wards)} for city, wards in wards_in.items()}
+divisions["congress"] = {"districts": [name for name in precincts_in if name.startswith("congress")]}
+with open("election.json", "w") as file:
+    json.dump({"divisions": divisions, "contests": contests,
+               "jurisdictions": {"county": {"rotation": {"by": "precinct", "order": order}}}}, file)
+write_areas("precincts.csv", "precinct", ((precinct_of(x, y), x, y) for x, y in units))
+write_areas("districts.csv", "district", ((name, x, y) for x, y in units for name in districts_of(x, y)))
+
+first = run("--format", "json")
+assert first.returncode == 0, first.stderr
+with open("first.json", "w") as file:
+    file.write(first.stdout)
+ballots = {style["number"]: [(contest["id"], contest["candidates"]) for contest in style["ballot"]]
+           for style in json.loads(first.stdout)["styles"]}
+assert len({repr(ballot) for ballot in ballots.values()}) == len(ballots)
+print(f"{len(units)} units, {len(order)} precincts, {len(contests)} contests, {len(ballots)} styles")
+
+table = run("--format", "csv", "--previous", "first.json")
+rows = list(csv.DictReader(table.stdout.splitlines()))
+style_of = {row["unit"]: int(row["style"]) for row in rows}
+assert len(rows) == len(style_of) == len(units)
+
+turns = {district: {precinct: turn for turn, precinct in enumerate(sorted(precincts, reverse=True))}
+         for district, precincts in precincts_in.items()}
+contests_in = {}
+for at, contest in enumerate(contests):
+    contests_in.setdefault(contest["districts"][0], []).append(at)
+
+for x, y in units:
+    expected = []
+    for at in sorted(at for district in districts_of(x, y) for at in contests_in[district]):
+        names = [candidate["name"] for candidate in contests[at]["candidates"]]
+        top = turns[contests[at]["districts"][0]][precinct_of(x, y)] % len(names)
+        expected.append((contests[at]["id"], names[top:] + names[:top]))
+    assert ballots[style_of[f"{x}-{y}"]] == expected, (x, y)
+
+assert run("--format", "text").stdout.startswith(f"{len(ballots):,} styles for ")
+
+# One wrong row among them all stops the run.
+with open("districts.csv", "a") as file:
+    file.write("ward-1-0,0-0\n")
+refused = run("--format", "text")
+assert (refused.returncode, refused.stdout) == (1, ""), refused.returncode
+assert refused.stderr == (
+    "ballot-styles: overlap: districts ward-0-0, ward-1-0 of division city-0-0 share unit 0-0 of precinct P0-0\n"
+    "ballot-styles: found 1 problem, so no styles were issued\n"), refused.stderr
