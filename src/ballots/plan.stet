@@ -65,6 +65,9 @@ pub fn generate(election: Election, map: Geography, previous: Numbering = Number
     )
   }
 
+  // A contest's id names only that contest.
+  claim if succeeds { election.contests.all_distinct(contest => contest.id) }
+
   // No two styles have the same ballot, or the same number.
   claim if succeeds { result.styles.all_distinct(style => style.ballot) }
   claim if succeeds { result.styles.all_distinct(style => style.number) }
@@ -90,6 +93,7 @@ pub fn generate(election: Election, map: Geography, previous: Numbering = Number
 }
 
 fn check_input(election: Election, map: Geography, index: SplitIndex) fails Refused {
+  claim if succeeds { election.contests.all_distinct(contest => contest.id) }
   claim if succeeds { overlap_nowhere(map.precincts) }
   claim if succeeds {
     every _, units in map.districts { covers(map.precincts, units) }
