@@ -126,3 +126,27 @@ test "lost output is a failure" with scenarios {
     expect process.wait_for_exit(1m) == 3
   })
 }
+
+table InputFile | path: Str | text: Str {
+  election      | "e"       | election
+  precincts     | "p"       | precincts
+  districts     | "d"       | districts
+}
+
+// Changes one byte of a file, or cuts the file there.
+test "damaged input gives styles or a message, and never both or a crash" (
+  file: InputFile,
+  position: u16,
+  new_byte: u8?,
+) with scenarios {
+  var damaged = copy file.text.bytes
+  at = Int(position) % damaged.size
+  if new_byte is some(byte) { damaged[at] = byte } else { damaged.truncate(at) }
+  with_example(() => {
+    write_file(file.path, damaged)
+    result = run_command("e p d")
+    expect result.exit_code <= 2
+    expect result.stdout.is_empty() == (result.exit_code != 0)
+    expect result.stderr.is_empty() == (result.exit_code == 0)
+  })
+}
