@@ -12,3 +12,15 @@
 4. Splits share a style when their contests and candidate order both match, and only then.
 5. No style is issued while there's a gap or an overlap among the precincts, or among districts that are meant to divide an area.
 6. Style numbers don't depend on the order of the map's rows. Given the previous run, an unchanged ballot keeps its number, and no number passes to a different ballot.
+
+## Other rules that a user would notice
+- A split with no contests gets no style. It's listed under "No ballot", and its CSV rows have an empty style.
+- Every district breaks a precinct, even one with no contest. Split numbers, as in P2.3, follow the splits' first units by byte order, and `--previous` doesn't keep them.
+- A ballot is its contests' ids, titles and names, in order. So a corrected spelling takes a new number, and so does a ballot that comes back after a run without it.
+- Precincts and districts are sorted as people count, with P2 before P10. Ids are otherwise compared exactly, including case and leading zeros.
+- CSV ids are trimmed, and can't be blank. A header's case, other columns and repeated rows are ignored. JSON can't have an unknown field, or repeat a district in a list.
+- A contest is refused if it would be on no ballot, repeats an id or a name, or has a blank id, title or name.
+- Each split that votes on a rotating contest has to be at exactly one place in the order, even if the contest has no names to rotate. An order can't repeat a place, or name one that isn't on the map.
+- Sort names are compared part by part, at their commas, ignoring case, spaces, periods, hyphens and apostrophes. A missing sort name, a tie or a letter that's outside the alphabet, such as an accented one, is refused. An alphabet can't repeat a letter.
+- Problems come in two rounds. Those with the map, the divisions and the election's own lists come first, and then those with laying out each contest.
+- The text report and the messages show a control character as U+FFFD. CSV and JSON are for programs, so they have ids as they are, with no marks against a spreadsheet's formulas.

@@ -2,12 +2,12 @@
 import cli
 import io
 import printf
-import ./ballots/input
-import ./ballots/geography { Geography }
-import ./ballots/numbering { Numbering }
-import ./ballots/plan { generate }
-import ./ballots/problems { Refused }
-import ./ballots/report
+import ballots/geography { Geography }
+import ballots/input
+import ballots/numbering { Numbering }
+import ballots/plan { generate }
+import ballots/problems { Refused }
+import ballots/report
 
 // Works out an election's ballot styles, and prints them with their precinct splits.
 data Options {

@@ -32,7 +32,12 @@ pub data Contest {
 // A sort name, such as "Lee, Ann", is only needed where the jurisdiction sorts names.
 pub data Candidate { name: Text, sort_name: Text? = none }
 
-pub fn Contest.names(self) -> List<Text> { @candidates.map(candidate => candidate.name) }
+pub fn Contest.names(self) -> List<Text> {
+  claim result.size == @candidates.size
+  claim every at, candidate in @candidates { result[at] == candidate.name }
+
+  @candidates.map(candidate => candidate.name)
+}
 
 // Finds the mistakes that show without working out any splits.
 internal fn Election.problems(self, map: Geography) -> List<Problem> {

@@ -30,6 +30,12 @@ pub fn Numbering.of(plan: Plan) -> Numbering fails Refused {
     every style in plan.styles { result.numbers.get(style.ballot) == style.number }
   }
 
+  claim if succeeds {
+    every ballot, _ in result.numbers {
+      any style in plan.styles { style.ballot == ballot }
+    }
+  }
+
   claim if succeeds { result.next == plan.next_number }
 
   if plan.next_number < 1 { fail damaged(plan.next_number) }
@@ -37,6 +43,10 @@ pub fn Numbering.of(plan: Plan) -> Numbering fails Refused {
   for done, style in plan.styles {
     invariant is_one_to_one(numbers, plan.next_number)
     invariant every _, number in numbers { used.has(number) }
+    invariant every ballot, _ in numbers {
+      any listed in plan.styles { listed.ballot == ballot }
+    }
+
     invariant every earlier in plan.styles[..done] { numbers.get(earlier.ballot) == earlier.number }
 
     is_repeat = used.has(style.number) or numbers.has(style.ballot)
