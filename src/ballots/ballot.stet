@@ -60,7 +60,6 @@ internal fn ballots_for(election: Election, index: SplitIndex) -> List<Ballot> f
   // A fault in a rotation's order is found for each of its contests, but reported once.
   var ballots = List.filled(index.splits.size, Ballot()), problems = Set<Problem>()
   for done, contest in election.contests {
-    invariant ballots.size == index.splits.size
     invariant if problems.is_empty() {
       every at, split in index.splits {
         is_ballot_for(ballots[at], split, election.contests[..done], election, index.splits)
@@ -130,7 +129,6 @@ fn add_contest(edit ballots: List<Ballot>, printings: Map<Int, BallotContest>) {
   }
 
   for at, printed in printings {
-    invariant ballots.size == old ballots.size
     invariant every other, had in old ballots {
       ballots[other]
         == if printings.has(other) and not _rest.has(other) {

@@ -55,7 +55,6 @@ pub fn Geography.splits(self) -> List<Split> {
   precincts = ids_in_order(@precincts)
   var splits = List<Split>()
   for at, precinct in precincts {
-    invariant every split in splits { @agrees_with(split) }
     invariant every done in precincts[..at] {
       every unit in @precincts[done] { has_split_for(splits, done, unit) }
     }
@@ -78,15 +77,6 @@ fn split_precinct(precinct: Text, units: Set<Text>, districts_of: AreasByUnit) -
   sorted = units.keys().sorted()
   prove every unit: Text { sorted.has(unit) == units.has(unit) }
   groups = sorted.group_by(unit => areas_at(districts_of, unit)).entry_list()
-  prove every group in groups {
-    every unit in group.value {
-      sorted.has(unit) and group.key == areas_at(districts_of, unit)
-    }
-  }
-
-  prove every unit in sorted {
-    any group in groups { group.value.has(unit) }
-  }
 
   splits = List.filled_by(groups.size, at => {
     Split { precinct, number: at + 1, districts: groups[at].key, units: groups[at].value }

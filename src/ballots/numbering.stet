@@ -40,14 +40,8 @@ pub fn Numbering.of(plan: Plan) -> Numbering fails Refused {
 
   if plan.next_number < 1 { fail damaged(plan.next_number) }
   var numbers = Map<Ballot, Int>(), used = Set<Int>()
-  for done, style in plan.styles {
-    invariant is_one_to_one(numbers, plan.next_number)
+  for style in plan.styles {
     invariant every _, number in numbers { used.has(number) }
-    invariant every ballot, _ in numbers {
-      any listed in plan.styles { listed.ballot == ballot }
-    }
-
-    invariant every earlier in plan.styles[..done] { numbers.get(earlier.ballot) == earlier.number }
 
     is_repeat = used.has(style.number) or numbers.has(style.ballot)
     if is_repeat or not 1 <= style.number < plan.next_number { fail damaged(style.number) }

@@ -135,7 +135,6 @@ fn into_styles(splits: [Split], ballots: [Ballot], previous: Numbering) -> Plan 
     splits: groups[distinct[at]],
   })
 
-  prove every at, ballot in distinct { styles[at].splits == groups[ballot] }
   prove every at, split in splits {
     without_ballot.has(split) or any style in styles { style.splits.has(split) }
   } by {
@@ -152,6 +151,8 @@ fn in_number_order(styles: [Style]) -> List<Style> {
   claim result.all_distinct(style => style.number) == styles.all_distinct(style => style.number)
 
   sorted = styles.sorted_by(style => style.number)
+
+  // Sorting keeps both kinds of key distinct.
   proof permutation_distinct(sorted, styles, style => style.ballot)
   proof permutation_distinct(sorted, styles, style => style.number)
   sorted

@@ -27,12 +27,6 @@ pub proof fn voters_get_their_contests_once(
     } by {
       ballot_suits_units(style.ballot, split, election, map, map.splits())
     }
-
-    prove every split in plan.without_ballot {
-      every unit in split.units { has_own_contests_once([], unit, election, map) }
-    } by {
-      ballot_suits_units([], split, election, map, map.splits())
-    }
   }
 }
 
@@ -100,12 +94,8 @@ proof fn ballot_suits_units(
   claim every unit in split.units { has_own_contests_once(ballot, unit, election, map) }
 
   spec own = election.contests.filter(contest => split.is_in_any(contest.districts))
-  prove own.all_distinct(contest => contest.id)
   prove every at, printed in ballot { printed.id == own[at].id }
   prove ballot.all_distinct(printed => printed.id)
-  prove every contest in election.contests {
-    (any printed in ballot { printed.id == contest.id }) == split.is_in_any(contest.districts)
-  }
 }
 
 proof fn division_suits_units(division: Division, split: Split, map: Geography) {

@@ -108,12 +108,6 @@ fn Rotation.turns(self, districts: Set<Text>, index: SplitIndex) -> Map<Text, Si
   var turns = Map<Text, Size>(), next = 0
   for done, place in @order {
     invariant next == @order[..done].count(earlier => @takes_turn(earlier, districts, index.splits))
-    invariant every known, steps in turns {
-      any at, listed in @order {
-        listed == known
-          and steps == @order[..at].count(earlier => @takes_turn(earlier, districts, index.splits))
-      }
-    }
 
     if @count is :all or voting.has(place) {
       turns[place] = next

@@ -18,11 +18,7 @@ pub fn SplitIndex.new(take splits: List<Split>) -> SplitIndex {
   claim result.splits == old splits
 
   var by_district = Map<Text, List<Int>>()
-  for at, split in splits {
-    invariant indexes(by_district, splits[..at])
-
-    add_split(edit by_district, at, split.districts)
-  }
+  for at, split in splits { add_split(edit by_district, at, split.districts) }
 
   SplitIndex { splits, by_district }
 }
