@@ -76,6 +76,25 @@ test "after a correction, only the ballots that changed get new numbers" with sc
   })
 }
 
+test "once numbers are retired, the CSV still has the numbers of the report" with scenarios {
+  with_example(() => {
+    write_file("first", run_command("e p d --format json").stdout)
+    write_file("e", election.replace("Dev Rao", "Devi Rao"))
+    expect run_command("e p d --previous first --format csv").stdout == """
+      unit,precinct,split,style
+      101,P1,P1.1,1
+      102,P1,P1.1,1
+      203,P2,P2.3,4
+      301,P3,P3.1,5
+      302,P3,P3.1,5
+      401,P4,P4.1,5
+      201,P2,P2.1,6
+      202,P2,P2.2,7
+
+      """
+  })
+}
+
 test "an empty previous file doesn't pass for a first run" with scenarios {
   with_example(() => {
     write_file("first", "")
