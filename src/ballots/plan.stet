@@ -43,6 +43,14 @@ pub spec fn Plan.continues(self, previous: Numbering) -> Bool {
 // Returns the style for the voters of a map unit, or none if they have no ballot. Fails for a unit
 // that isn't on the map. It searches the whole plan, so for many units, loop over `styles` instead.
 pub fn Plan.style_for(self, unit: Text) -> read Style? fails UnknownUnit {
+  claim fails == @every_split((split, _) => not split.units.has(unit))
+  claim if succeeds {
+    match result {
+      some(style) => @styles.has(style) and any split in style.splits { split.units.has(unit) }
+      none => any split in @without_ballot { split.units.has(unit) }
+    }
+  }
+
   if @without_ballot.any(split => split.units.has(unit)) { return none }
   at = @styles.find_where(style => style.splits.any(split => split.units.has(unit)))
     else fail UnknownUnit { unit }

@@ -25,6 +25,11 @@ pub fn as_text(plan: Plan) -> Text {
 
 // Has a row for each map unit, to join with a voter file. The style is empty if there's no ballot.
 pub fn as_csv(plan: Plan) -> Text {
+  claim result
+    == csv_line(["unit", "precinct", "split", "style"])
+      + plan.styles.flat_map(style => unit_lines(style.splits, "{style.number}"))
+      + unit_lines(plan.without_ballot, "")
+
   var table = csv.Writer.for_programs(',', line_ending: :lf)
   table.write_row(["unit", "precinct", "split", "style"])
   for style in plan.styles { add_rows(edit table, style.splits, "{style.number}") }
@@ -33,9 +38,33 @@ pub fn as_csv(plan: Plan) -> Text {
 }
 
 // Has the whole plan, which `input.read_plan` reads back.
-pub fn as_json(plan: Plan) -> Text { "{json.pretty(json.encode(plan))}\n" }
+pub fn as_json(plan: Plan) -> Text {
+  claim json.means(result, plan)
+
+  "{json.pretty(json.encode(plan))}\n"
+}
+
+pub spec fn csv_line(cells: [Text]) -> List<u8> { csv.format_row(cells, cells.size, ',') + "\n" }
+
+// A line for each unit of these splits, which all have this style.
+pub spec fn unit_lines(splits: [Split], style: Str) -> List<u8> {
+  splits.flat_map(split => split.units.flat_map(unit => csv_line([
+    unit,
+    split.precinct,
+    split.id(),
+    style,
+  ])))
+}
+
+spec fn is_plain(table: csv.Writer) -> Bool {
+  not table.escapes_formulas() and table.separator_byte() == ',' and table.row_ending() == :lf
+}
 
 fn add_rows(edit table: csv.Writer, splits: [Split], style: Str) {
+  proved require is_plain(table)
+  claim is_plain(table)
+  claim table.pending_text() == (old table).pending_text() + unit_lines(splits, style)
+
   for split in splits {
     for unit in split.units { table.write_row([unit, split.precinct, split.id(), style]) }
   }

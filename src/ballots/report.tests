@@ -1,5 +1,6 @@
 // Checks that the text, the CSV, the JSON and `style_for` all give a voter the same style, on plans
 // that have retired numbers and ids that need quotes.
+import ./input
 import ./plan { Style, UnknownUnit }
 
 // How a word is spelled in the files, and how the text report shows it.
@@ -113,6 +114,7 @@ test "the JSON gives each unit its style, and each style its ballot" (sketch: Sk
   expect found + placed_by_json(written.at("without_ballot"), none) == placed
   expect ballots == plan.styles.map(style => style.ballot)
   expect written.at("next_number").int() == plan.next_number
+  expect input.read_plan(as_json(plan)) == plan
 }
 
 fn counted(count: Int, noun: Str) -> Text { "{count} {noun}{if count == 1 { "" } else { "s" }}" }
