@@ -43,6 +43,22 @@ pub spec fn has_split_for(splits: [Split], precinct: Text, unit: Text) -> Bool {
   any split in splits { split.precinct == precinct and split.units.has(unit) }
 }
 
+pub spec fn Split.lists_units_once(self) -> Bool {
+  not @units.is_empty() and @units.all_distinct(unit => unit)
+}
+
+// Two splits of one precinct have different numbers, and some district has just one of them.
+pub spec fn Split.is_apart_from(self, other: Split) -> Bool {
+  @precinct != other.precinct
+    or (@number != other.number and any id: Text { @districts.has(id) != other.districts.has(id) })
+}
+
+pub spec fn are_all_apart(splits: [Split]) -> Bool {
+  every at, split in splits {
+    every other_at, other in splits { at == other_at or split.is_apart_from(other) }
+  }
+}
+
 // Returns the splits in order of precinct, and then of their first units. Nothing in the result
 // depends on the order in which the areas or their units were added.
 pub fn Geography.splits(self) -> List<Split> {
@@ -50,6 +66,9 @@ pub fn Geography.splits(self) -> List<Split> {
   claim every precinct, units in @precincts {
     every unit in units { has_split_for(result, precinct, unit) }
   }
+
+  claim every split in result { split.lists_units_once() }
+  claim are_all_apart(result)
 
   districts_of = areas_by_unit(@districts)
   precincts = ids_in_order(@precincts)
@@ -59,6 +78,9 @@ pub fn Geography.splits(self) -> List<Split> {
       every unit in @precincts[done] { has_split_for(splits, done, unit) }
     }
 
+    invariant every split in splits { precincts[..at].has(split.precinct) }
+    invariant are_all_apart(splits)
+
     splits.append(split_precinct(precinct, @precincts[precinct], districts_of))
   }
 
@@ -66,6 +88,9 @@ pub fn Geography.splits(self) -> List<Split> {
 }
 
 fn split_precinct(precinct: Text, units: Set<Text>, districts_of: AreasByUnit) -> List<Split> {
+  proved require has_one_order(districts_of)
+  claim every split in result { split.lists_units_once() }
+  claim are_all_apart(result)
   claim every split in result {
     split.precinct == precinct and every unit in split.units {
       units.has(unit) and split.districts == areas_at(districts_of, unit)
@@ -76,7 +101,9 @@ fn split_precinct(precinct: Text, units: Set<Text>, districts_of: AreasByUnit) -
 
   sorted = units.keys().sorted()
   prove every unit: Text { sorted.has(unit) == units.has(unit) }
-  groups = sorted.group_by(unit => areas_at(districts_of, unit)).entry_list()
+  proof permutation_distinct(sorted, units.keys(), unit => unit)
+  prove sorted.all_distinct(unit => unit)
+  groups = group_by_districts(sorted, districts_of).entry_list()
 
   splits = List.filled_by(groups.size, at => {
     Split { precinct, number: at + 1, districts: groups[at].key, units: groups[at].value }
@@ -86,9 +113,23 @@ fn split_precinct(precinct: Text, units: Set<Text>, districts_of: AreasByUnit) -
     splits[at].precinct == precinct
       and splits[at].units == group.value
       and splits[at].districts == group.key
+      and splits[at].number == at + 1
   }
 
+  prove every group in groups { group.value.all_distinct(unit => unit) }
+  prove every group in groups { not group.value.is_empty() }
+  prove every at, split in splits { split.units == groups[at].value and split.lists_units_once() }
+  prove every split in splits { split.districts == areas_at(districts_of, split.units[0]) }
+  prove splits.all_distinct(split => split.districts)
+
   splits
+}
+
+fn group_by_districts(units: [Text], districts_of: AreasByUnit) -> Map<List<Text>, List<Text>> {
+  proved require units.all_distinct(unit => unit)
+  claim every _, group in result { group.all_distinct(unit => unit) }
+
+  units.group_by(unit => areas_at(districts_of, unit))
 }
 
 internal type AreasByUnit = Map<Text, List<Text>>
@@ -97,8 +138,20 @@ internal fn areas_at(index: AreasByUnit, unit: Text) -> List<Text> {
   index.get(unit) else List<Text>()
 }
 
-// Lists the areas that each unit is in. Units in the same areas get equal lists.
+// Units in the same areas have equal lists, so it's enough to compare those.
+internal spec fn has_one_order(index: AreasByUnit) -> Bool {
+  every unit: Text {
+    every other: Text {
+      areas_at(index, unit) == areas_at(index, other) or any id: Text {
+        areas_at(index, unit).has(id) != areas_at(index, other).has(id)
+      }
+    }
+  }
+}
+
+// Lists the areas that each unit is in.
 internal fn areas_by_unit(areas: Areas) -> AreasByUnit {
+  claim has_one_order(result)
   claim every unit: Text {
     every id: Text { areas_at(result, unit).has(id) == lies_in(unit, areas, id) }
   }
@@ -107,12 +160,22 @@ internal fn areas_by_unit(areas: Areas) -> AreasByUnit {
   var found = AreasByUnit()
   for at, id in ids {
     invariant every unit: Text {
-      every other: Text {
-        areas_at(found, unit).has(other) == (ids[..at].has(other) and lies_in(unit, areas, other))
-      }
+      areas_at(found, unit) == ids[..at].filter(other => lies_in(unit, areas, other))
     }
 
     add_area(edit found, id, areas[id])
+  }
+
+  prove every unit: Text {
+    every other: Text {
+      if every id: Text {
+        areas_at(found, unit).has(id) == areas_at(found, other).has(id)
+      } {
+        areas_at(found, unit) == areas_at(found, other)
+      }
+    }
+  } by {
+    filter_same(ids, id => lies_in(unit, areas, id), id => lies_in(other, areas, id))
   }
 
   found
@@ -130,8 +193,11 @@ fn add_area(edit index: AreasByUnit, id: Text, units: Set<Text>) {
 // Sorts as people count, with P2 before P10. The id itself settles a tie, as of P02 and P2.
 fn ids_in_order(areas: Areas) -> List<Text> {
   claim every id: Text { result.has(id) == areas.has(id) }
+  claim result.all_distinct(id => id)
 
-  areas.keys().sorted_by(id => (counting_key(id), id[..]))
+  ids = areas.keys().sorted_by(id => (counting_key(id), id[..]))
+  proof permutation_distinct(ids, areas.keys(), id => id)
+  ids
 }
 
 // Cuts an id into runs of digits and of other bytes. A number is led by how many digits it has, so
