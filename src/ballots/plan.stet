@@ -1,6 +1,8 @@
 // The library's entry point. `generate` turns an election and its map into numbered ballot styles.
 pub module
 
+part plan_lemmas
+
 import json { Json }
 import ./ballot { Ballot, ballots_for, is_ballot_for }
 import ./coverage { covers, overlap_nowhere, precinct_problems }
@@ -33,6 +35,13 @@ pub spec fn Plan.every_split(self, holds: fn(Split, Ballot) -> Bool) -> Bool {
 pub spec fn Plan.has_split(self, split: Split) -> Bool {
   @without_ballot.has(split) or any style in @styles { style.splits.has(split) }
 }
+
+// Has a split as many times as the plan lists it.
+pub spec fn Plan.splits(self) -> List<Split> {
+  @styles.flat_map(style => style.splits) + @without_ballot
+}
+
+pub spec fn Style.is_used(self) -> Bool { not @ballot.is_empty() and not @splits.is_empty() }
 
 pub spec fn Plan.continues(self, previous: Numbering) -> Bool {
   @next_number >= previous.next and every style in @styles {
@@ -71,6 +80,14 @@ pub fn generate(election: Election, map: Geography, previous: Numbering = Number
       (split, ballot) => map.agrees_with(split)
         and is_ballot_for(ballot, split, election.contests, election, map.splits())
     )
+  }
+
+  // The plan lists each of the map's splits once, and no others.
+  claim if succeeds { is_permutation(result.splits(), map.splits()) }
+
+  // Every style has a contest, and a split that votes on it.
+  claim if succeeds {
+    every style in result.styles { style.is_used() }
   }
 
   // A contest's id names only that contest.
@@ -129,6 +146,11 @@ fn into_styles(splits: [Split], ballots: [Ballot], previous: Numbering) -> Plan 
     result.every_split((split, ballot) => gets(split, ballot, splits, ballots))
   }
 
+  claim if succeeds { is_permutation(result.splits(), splits) }
+  claim if succeeds {
+    every style in result.styles { style.is_used() }
+  }
+
   claim if succeeds { result.styles.all_distinct(style => style.ballot) }
   claim if succeeds { result.styles.all_distinct(style => style.number) }
   claim if succeeds { result.continues(previous) }
@@ -149,10 +171,13 @@ fn into_styles(splits: [Split], ballots: [Ballot], previous: Numbering) -> Plan 
     prove ballots[at].is_empty() or distinct.has(ballots[at])
   }
 
-  Plan { styles: in_number_order(styles), without_ballot, next_number }
+  sorted = in_number_order(styles)
+  proof styles_hold_groups(sorted, styles, without_ballot, groups)
+  Plan { styles: sorted, without_ballot, next_number }
 }
 
 fn in_number_order(styles: [Style]) -> List<Style> {
+  claim is_permutation(result, styles)
   claim every style in result { styles.has(style) }
   claim every style in styles { result.has(style) }
   claim result.all_distinct(style => style.ballot) == styles.all_distinct(style => style.ballot)
@@ -180,6 +205,9 @@ fn group_by_ballot(splits: [Split], ballots: [Ballot]) -> Map<Ballot, List<Split
     every split in members { gets(split, ballot, splits, ballots) }
   }
 
+  claim every _, members in result { not members.is_empty() }
+  claim every split: Split { count_in_groups(result, split) == splits.count_of(split) }
+
   var groups = Map<Ballot, List<Split>>()
   for done, split in splits {
     invariant every at in 0..done {
@@ -188,6 +216,11 @@ fn group_by_ballot(splits: [Split], ballots: [Ballot]) -> Map<Ballot, List<Split
 
     invariant every ballot, members in groups {
       every member in members { gets(member, ballot, splits, ballots) }
+    }
+
+    invariant every _, members in groups { not members.is_empty() }
+    invariant every member: Split {
+      count_in_groups(groups, member) == splits[..done].count_of(member)
     }
 
     groups.get_or_insert(ballots[done], []).push(split)

@@ -1,11 +1,48 @@
 // The harms that `generate` never does, each stated of a voter's map unit and the raw input. They
 // don't rely on how the rules in the other modules are worded.
 import ./ballot { BallotContest, is_ballot_for }
-import ./coverage { Division }
+import ./coverage { Division, overlap_nowhere }
 import ./election { Election }
-import ./geography { Geography, Split, lies_in }
+import ./geography { Geography, Split, are_all_apart, has_split_for, lies_in }
 import ./numbering { Numbering }
 import ./plan { generate }
+
+// No voter is left out of the plan, or listed in it twice.
+pub proof fn voters_are_listed_once(election: Election, map: Geography, previous: Numbering) {
+  claim if generate(election, map, previous) returns plan {
+    every _, units in map.precincts {
+      every unit in units { times_listed(unit, plan.splits()) == 1 }
+    }
+  }
+
+  if generate(election, map, previous) returns plan {
+    prove every precinct, units in map.precincts {
+      every unit in units { times_listed(unit, plan.splits()) == 1 }
+    } by {
+      listed_once(unit, precinct, map.splits(), map)
+      permutation_sum(plan.splits(), map.splits(), split => split.units.count_of(unit))
+    }
+  }
+}
+
+// Two voters have the same split, by its precinct and number, just when no boundary runs between
+// them.
+pub proof fn only_boundaries_part_voters(election: Election, map: Geography, previous: Numbering) {
+  claim if generate(election, map, previous) returns plan {
+    every split in plan.splits() {
+      every other in plan.splits() { follow_boundaries(split, other, map) }
+    }
+  }
+
+  if generate(election, map, previous) returns plan {
+    permutation_has_same_items(plan.splits(), map.splits())
+    prove every split in map.splits() {
+      every other in map.splits() { follow_boundaries(split, other, map) }
+    } by {
+      apart_by_boundaries(split, other, map)
+    }
+  }
+}
 
 // Nobody misses a contest, votes on one twice, or votes on one that isn't theirs.
 pub proof fn voters_get_their_contests_once(
@@ -55,6 +92,24 @@ pub proof fn divisions_hold_each_voter_once(
   }
 }
 
+pub spec fn times_listed(unit: Text, splits: [Split]) -> Int {
+  splits.sum(split => split.units.count_of(unit))
+}
+
+pub spec fn share_all_areas(unit: Text, other: Text, map: Geography) -> Bool {
+  every id: Text {
+    lies_in(unit, map.precincts, id) == lies_in(other, map.precincts, id)
+      and lies_in(unit, map.districts, id) == lies_in(other, map.districts, id)
+  }
+}
+
+pub spec fn follow_boundaries(split: Split, other: Split, map: Geography) -> Bool {
+  has_same_id = split.precinct == other.precinct and split.number == other.number
+  has_same_id == (split == other) and every unit in split.units {
+    every neighbor in other.units { has_same_id == share_all_areas(unit, neighbor, map) }
+  }
+}
+
 pub spec fn has_own_contests_once(
   ballot: [BallotContest],
   unit: Text,
@@ -80,6 +135,26 @@ pub spec fn holds_once(division: Division, unit: Text, map: Geography) -> Bool {
           or not (lies_in(unit, map.districts, id) and lies_in(unit, map.districts, other))
       }
     }
+}
+
+proof fn listed_once(unit: Text, precinct: Text, splits: [Split], map: Geography) {
+  require overlap_nowhere(map.precincts),
+    are_all_apart(splits),
+    has_split_for(splits, precinct, unit)
+  require every split in splits { map.agrees_with(split) and split.lists_units_once() }
+  claim times_listed(unit, splits) == 1
+
+  if splits.find_where(split => split.units.has(unit)) is some(at) {
+    prove every other_at, other in splits { other_at == at or not other.units.has(unit) }
+    prove splits[at].units.count_of(unit) == 1
+    sum_differs_at(splits, at, split => split.units.count_of(unit), _ => 0)
+  }
+}
+
+proof fn apart_by_boundaries(split: Split, other: Split, map: Geography) {
+  require overlap_nowhere(map.precincts), map.agrees_with(split), map.agrees_with(other)
+  require split == other or split.is_apart_from(other)
+  claim follow_boundaries(split, other, map)
 }
 
 proof fn ballot_suits_units(
