@@ -51,6 +51,7 @@ pub spec fn shows(
 
 // Returns a ballot for each split of the index, in the same order.
 internal fn ballots_for(election: Election, index: SplitIndex) -> List<Ballot> fails Refused {
+  proved require election.repeats_no_place()
   claim if succeeds {
     result.size == index.splits.size and every at, split in index.splits {
       is_ballot_for(result[at], split, election.contests, election, index.splits)
@@ -82,6 +83,7 @@ internal fn ballots_for(election: Election, index: SplitIndex) -> List<Ballot> f
 // Returns the contest as each split that votes on it sees it, by the split's position.
 fn print_contest(contest: Contest, election: Election, index: SplitIndex) -> Map<Int, BallotContest>
     fails Refused {
+  proved require election.repeats_no_place()
   claim if succeeds {
     every at: Int {
       result.has(at)

@@ -39,9 +39,16 @@ pub fn Contest.names(self) -> List<Text> {
   @candidates.map(candidate => candidate.name)
 }
 
+pub spec fn Election.repeats_no_place(self) -> Bool {
+  every _, jurisdiction in @jurisdictions {
+    if jurisdiction.rotation is some(rotation) { rotation.order.all_distinct(place => place) }
+  }
+}
+
 // Finds the mistakes that show without working out any splits.
 internal fn Election.problems(self, map: Geography) -> List<Problem> {
   claim if result.is_empty() { @contests.all_distinct(contest => contest.id) }
+  claim if result.is_empty() { @repeats_no_place() }
 
   var problems = List<Problem>()
   for id, division in @divisions {
@@ -73,6 +80,8 @@ fn Contest.problems(self, map: Geography) -> List<Problem> {
 }
 
 fn order_problems(jurisdiction: Text, rotation: Rotation, map: Geography) -> List<Problem> {
+  claim if result.is_empty() { rotation.order.all_distinct(place => place) }
+
   unknown = match rotation.by {
     :precinct => rotation.order
       .filter(id => not map.precincts.has(id))

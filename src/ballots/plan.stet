@@ -93,6 +93,9 @@ pub fn generate(election: Election, map: Geography, previous: Numbering = Number
   // A contest's id names only that contest.
   claim if succeeds { election.contests.all_distinct(contest => contest.id) }
 
+  // No rotation gives a place two turns.
+  claim if succeeds { election.repeats_no_place() }
+
   // No two styles have the same ballot, or the same number.
   claim if succeeds { result.styles.all_distinct(style => style.ballot) }
   claim if succeeds { result.styles.all_distinct(style => style.number) }
@@ -118,6 +121,7 @@ pub fn generate(election: Election, map: Geography, previous: Numbering = Number
 }
 
 fn check_input(election: Election, map: Geography, index: SplitIndex) fails Refused {
+  claim if succeeds { election.repeats_no_place() }
   claim if succeeds { election.contests.all_distinct(contest => contest.id) }
   claim if succeeds { overlap_nowhere(map.precincts) }
   claim if succeeds {

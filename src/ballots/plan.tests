@@ -1,6 +1,7 @@
 import ./coverage { Division }
-import ./election { Contest }
+import ./election { Contest, Jurisdiction }
 import ./helpers { areas, contest, election_of, words }
+import ./rotation { Rotation }
 
 fn small_map() -> Geography {
   Geography {
@@ -40,6 +41,22 @@ test "a gap stops every style, even where no contest depends on it" {
   }
 
   expect generate(election, small_map()) fails Refused { problems: [:gap("wards", _)] }
+}
+
+test "no style is issued for an order that repeats a place, or has a split at two" {
+  (rotation, problem) = each(
+    (
+      Rotation { by: :precinct, order: words("P1 P2 P1") },
+      "the rotation of county lists P1 more than once",
+    ),
+    (
+      Rotation { by: :district, order: words("north south water") },
+      "overlap: districts south, water in the rotation of county share unit d of precinct P2",
+    ),
+  )
+  election = election_of([contest("mayor", "city", "A B")], Jurisdiction { rotation })
+  expect generate(election, small_map()) fails Refused { problems: [found] }
+    and found.text() == problem
 }
 
 test "a unit's style is found, and a unit with no ballot is told from one that's unknown" {

@@ -1,8 +1,8 @@
 // The harms that `generate` never does, each stated of a voter's map unit and the raw input. They
 // don't rely on how the rules in the other modules are worded.
-import ./ballot { BallotContest, is_ballot_for }
+import ./ballot { BallotContest, is_ballot_for, shows }
 import ./coverage { Division, overlap_nowhere }
-import ./election { Election }
+import ./election { Contest, Election }
 import ./geography { Geography, Split, are_all_apart, has_split_for, lies_in }
 import ./numbering { Numbering }
 import ./plan { generate }
@@ -64,6 +64,24 @@ pub proof fn voters_get_their_contests_once(
     } by {
       ballot_suits_units(style.ballot, split, election, map, map.splits())
     }
+  }
+}
+
+// The rules leave no choice of who comes first: only one ballot is right for a split.
+pub proof fn rules_allow_one_ballot(
+  ballot: [BallotContest],
+  other: [BallotContest],
+  split: Split,
+  election: Election,
+  splits: [Split],
+) {
+  require is_ballot_for(ballot, split, election.contests, election, splits)
+  require is_ballot_for(other, split, election.contests, election, splits)
+  claim ballot == other
+
+  spec own = election.contests.filter(contest => split.is_in_any(contest.districts))
+  prove every at, printed in ballot { printed == other[at] } by {
+    rules_allow_one_printing(printed, other[at], own[at], split, election, splits)
   }
 }
 
@@ -155,6 +173,19 @@ proof fn apart_by_boundaries(split: Split, other: Split, map: Geography) {
   require overlap_nowhere(map.precincts), map.agrees_with(split), map.agrees_with(other)
   require split == other or split.is_apart_from(other)
   claim follow_boundaries(split, other, map)
+}
+
+proof fn rules_allow_one_printing(
+  printed: BallotContest,
+  other: BallotContest,
+  contest: Contest,
+  split: Split,
+  election: Election,
+  splits: [Split],
+) {
+  require shows(printed, contest, split, election, splits),
+    shows(other, contest, split, election, splits)
+  claim printed == other
 }
 
 proof fn ballot_suits_units(

@@ -26,7 +26,15 @@ pub spec fn Rotation.takes_turn(self, place: Text, districts: Set<Text>, splits:
   @count is :all or any split in splits { split.is_in_any(districts) and @is_at(split, place) }
 }
 
-// The split is at a place in the order, and `steps` places before that one take a turn.
+// The split is at one entry of the order, so nothing is left to choose.
+pub spec fn Rotation.places_once(self, split: Split) -> Bool {
+  any at, place in @order {
+    @is_at(split, place)
+      and every other_at, other in @order { other_at == at or not @is_at(split, other) }
+  }
+}
+
+// The split is at just one place in the order, and `steps` places before that one take a turn.
 pub spec fn Rotation.gives(
   self,
   steps: Int,
@@ -34,7 +42,7 @@ pub spec fn Rotation.gives(
   districts: Set<Text>,
   splits: [Split],
 ) -> Bool {
-  any at, place in @order {
+  @places_once(split) and any at, place in @order {
     @is_at(split, place)
       and steps == @order[..at].count(earlier => @takes_turn(earlier, districts, splits))
   }
@@ -62,6 +70,7 @@ internal fn Rotation.steps_by_split(
   districts: Set<Text>,
   index: SplitIndex,
 ) -> Map<Int, Size> fails Refused {
+  proved require @order.all_distinct(place => place)
   claim if succeeds {
     every at, split in index.splits {
       if split.is_in_any(districts) {
@@ -85,6 +94,11 @@ internal fn Rotation.steps_by_split(
     split = index.splits[at]
     places = @places_of(split).filter(place => turns.has(place))
     if places is [place] {
+      prove every other in @order {
+        if @is_at(split, other) { places.has(other) }
+      }
+
+      prove @places_once(split)
       found[at] = turns[place]
     } else {
       problems.push(@misplaced(jurisdiction, split, places))
@@ -97,6 +111,10 @@ internal fn Rotation.steps_by_split(
 
 // Returns how far the names have moved at each place of the order that takes a turn.
 fn Rotation.turns(self, districts: Set<Text>, index: SplitIndex) -> Map<Text, Size> {
+  claim every place in @order {
+    result.has(place) == @takes_turn(place, districts, index.splits)
+  }
+
   claim every place, steps in result {
     any at, listed in @order {
       listed == place
@@ -108,6 +126,10 @@ fn Rotation.turns(self, districts: Set<Text>, index: SplitIndex) -> Map<Text, Si
   var turns = Map<Text, Size>(), next = 0
   for done, place in @order {
     invariant next == @order[..done].count(earlier => @takes_turn(earlier, districts, index.splits))
+    invariant every other: Text {
+      turns.has(other)
+        == (@order[..done].has(other) and @takes_turn(other, districts, index.splits))
+    }
 
     if @count is :all or voting.has(place) {
       turns[place] = next
