@@ -1,3 +1,4 @@
+import random
 import ./helpers { contest }
 
 // Each candidate's name is also their sort name. Returns the names in order, or the problem.
@@ -47,4 +48,75 @@ test "sorting needs a sort name" {
     ..contest("x", "city", ""),
     candidates,
   }) fails Refused { problems: [:no_sort_name("x", "Ann Lee")] }
+}
+
+const a_to_z: Str = "ABCDEFGHIJKLMNOPQRSTUVWXYZ"
+
+test "every letter has its place from A to Z, in either case and anywhere in a name" {
+  start = each("", "Mc", "Lee, ")
+  case = each(a_to_z, a_to_z.lower_ascii())
+  names = case.char_list().map(letter => "{start}{letter}")
+  expect arranged(:alphabetical, names.reversed().join(" / ")) == names.join(" / ")
+}
+
+// A surname and any given names, each as its letters' places in the alphabet. They're short, and
+// from a few neighboring letters, so that names often begin alike or tie.
+type Letter = Int where 0 <= it <= 2
+type Word = List<Letter> where 1 <= it.size <= 3
+type Spelling = List<Word> where 1 <= it.size <= 3
+type FirstLetter = Int where 0 <= it <= 23
+
+// Writes a name as people do, with either case, and marks that don't count.
+fn write_name(spelling: Spelling, letters: [Char], edit rng: random.Rng) -> Text {
+  marks: List<Text> = ["", "", "", " ", ".", "-", "'", "’", "\u{a0}"]
+  var written = ""
+  for at, word in spelling {
+    if at > 0 { written.add(",") }
+    for place in word {
+      written.add(marks[rng.below(marks.size)])
+      written.push_char(
+        if rng.below(2) == 0 { letters[place] } else { letters[place].lower_ascii() }
+      )
+    }
+  }
+
+  written
+}
+
+// The comma comes before every letter, so Lee, Zoe is before Leeds, Al.
+fn model_key(spelling: Spelling) -> Text {
+  spelling.map(word => word.map(place => "{place}").join("")).join(",")
+}
+
+test "names are sorted as they're spelled, in any alphabet, or refused just when two tie" (
+  spellings: List<Spelling>,
+  first: FirstLetter,
+  is_drawn: Bool,
+  seed: u64,
+) {
+  var letters = a_to_z.char_list(), rng = random.new(seed)
+  if is_drawn { rng.shuffle(edit letters) }
+  order: NameOrder = if is_drawn {
+    :alphabet(letters.map(letter => "{letter}").join(""))
+  } else {
+    :alphabetical
+  }
+
+  // The printed names say nothing of the order.
+  var candidates = List<Candidate>(), by_key = List<(Text, Text)>()
+  for at, spelling in spellings {
+    candidates.push(Candidate {
+      name: "#{at}",
+      sort_name: write_name(spelling, letters[first..], edit rng),
+    })
+
+    by_key.push((model_key(spelling), "#{at}"))
+  }
+
+  race = Contest { ..contest("x", "city", ""), candidates }
+  if Set.of(spellings).size == spellings.size {
+    expect order.arrange(race) == by_key.sorted().map(((_, name)) => name)
+  } else {
+    expect order.arrange(race) fails Refused { problems: [:tied_names("x", _, _)] }
+  }
 }
