@@ -34,12 +34,13 @@ pub spec fn shows(
   splits: [Split],
 ) -> Bool {
   rules = election.jurisdictions.get(contest.jurisdiction) else return false
-  names = rules.names.arrange(contest) catch _ { return false }
-  is_in_order = match rules.rotation {
-    none => printed.candidates == names
-    some(rotation) => any steps: Size {
-      rotation.gives(steps, split, contest.districts, splits)
-        and is_rotated(printed.candidates, names, steps)
+  is_in_order = any names: List<Text> {
+    rules.names.starts(contest, names) and match rules.rotation {
+      none => printed.candidates == names
+      some(rotation) => any steps: Size {
+        rotation.gives(steps, split, contest.districts, splits)
+          and is_rotated(printed.candidates, names, steps)
+      }
     }
   }
 

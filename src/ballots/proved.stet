@@ -4,6 +4,7 @@ import ./ballot { BallotContest, is_ballot_for, shows }
 import ./coverage { Division, overlap_nowhere }
 import ./election { Contest, Election }
 import ./geography { Geography, Split, are_all_apart, has_split_for, lies_in }
+import ./name_order { start_is_unique }
 import ./numbering { Numbering }
 import ./plan { generate }
 
@@ -186,6 +187,18 @@ proof fn rules_allow_one_printing(
   require shows(printed, contest, split, election, splits),
     shows(other, contest, split, election, splits)
   claim printed == other
+
+  if election.jurisdictions.get(contest.jurisdiction) is some(rules) {
+    prove every names: List<Text> {
+      every others: List<Text> {
+        if rules.names.starts(contest, names) and rules.names.starts(contest, others) {
+          names == others
+        }
+      }
+    } by {
+      start_is_unique(rules.names, contest, names, others)
+    }
+  }
 }
 
 proof fn ballot_suits_units(
