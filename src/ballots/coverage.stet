@@ -1,7 +1,11 @@
 // Finds gaps and overlaps among the precincts, and among districts that should divide an area.
 pub module
 
-import ./geography { Areas, AreasByUnit, Geography, Split, areas_at, areas_by_unit, lies_in }
+part coverage_lemmas
+
+import ./geography {
+  Areas, AreasByUnit, Geography, Split, areas_at, areas_by_unit, lies_in, lists_areas,
+}
 import ./problems { Problem }
 import ./split_index { SplitIndex }
 
@@ -23,32 +27,31 @@ pub spec fn covers(areas: Areas, units: Set<Text>) -> Bool {
   }
 }
 
+// No unit is in two precincts, and every unit of a district is in one.
+pub spec fn precincts_tile(map: Geography) -> Bool {
+  overlap_nowhere(map.precincts)
+    and every _, units in map.districts { covers(map.precincts, units) }
+}
+
 internal fn precinct_problems(map: Geography) -> List<Problem> {
-  claim if result.is_empty() { overlap_nowhere(map.precincts) }
-  claim if result.is_empty() {
-    every _, units in map.districts { covers(map.precincts, units) }
-  }
+  claim result.is_empty() == precincts_tile(map)
 
   precincts_of = areas_by_unit(map.precincts)
   shared = precincts_of.filter((_, precincts) => precincts.size > 1)
-  strays = areas_by_unit(units_without_precinct(map.districts, precincts_of))
-  prove if strays.is_empty() {
-    every _, units in map.districts {
-      every unit in units {
-        not areas_at(precincts_of, unit).is_empty()
-          and lies_in(unit, map.precincts, areas_at(precincts_of, unit)[0])
-      }
-    }
-  }
+  proof shared_units_are_overlaps(map.precincts, precincts_of, shared)
+  missing = units_without_precinct(map.districts, precincts_of)
+  strays = areas_by_unit(missing)
+  proof stray_units_are_gaps(map, precincts_of, missing, strays)
 
   units_by_areas(shared).map((precincts, units) => Problem.precincts_overlap(precincts, units))
     + units_by_areas(strays).map((districts, units) => Problem.no_precinct(districts, units))
 }
 
 fn units_without_precinct(districts: Areas, precincts_of: AreasByUnit) -> Areas {
-  claim every id, units in districts {
-    every unit in units {
-      lies_in(unit, result, id) == areas_at(precincts_of, unit).is_empty()
+  claim every id: Text {
+    every unit: Text {
+      lies_in(unit, result, id)
+        == (lies_in(unit, districts, id) and areas_at(precincts_of, unit).is_empty())
     }
   }
 

@@ -45,31 +45,93 @@ pub spec fn Election.repeats_no_place(self) -> Bool {
   }
 }
 
+// Everything that the election names is on the map, and nothing in its lists is blank or repeated.
+pub spec fn Election.is_well_formed(self, map: Geography) -> Bool {
+  (every _, division in @divisions { names_known_districts(division, map) })
+    and (every _, jurisdiction in @jurisdictions { jurisdiction.is_well_formed(map) })
+    and (every contest in @contests { contest.is_well_formed(map) })
+    and @contests.all_distinct(contest => contest.id)
+}
+
+pub spec fn names_known_districts(division: Division, map: Geography) -> Bool {
+  (every id in division.districts { map.districts.has(id) })
+    and if division.area is some(area) { map.districts.has(area) }
+}
+
+pub spec fn Jurisdiction.is_well_formed(self, map: Geography) -> Bool {
+  (if @names.letters() is some(letters) { letters.all_distinct(letter => letter) })
+    and if @rotation is some(rotation) { lists_known_places_once(rotation, map) }
+}
+
+pub spec fn lists_known_places_once(rotation: Rotation, map: Geography) -> Bool {
+  rotation.order.all_distinct(place => place) and every place in rotation.order {
+    if rotation.by is :precinct { map.precincts.has(place) } else { map.districts.has(place) }
+  }
+}
+
+pub spec fn Contest.is_well_formed(self, map: Geography) -> Bool {
+  (every id in @districts { map.districts.has(id) })
+    and not @id.is_blank()
+    and not @title.is_blank()
+    and (every candidate in @candidates { not candidate.name.is_blank() })
+    and @candidates.all_distinct(candidate => candidate.name)
+}
+
 // Finds the mistakes that show without working out any splits.
 internal fn Election.problems(self, map: Geography) -> List<Problem> {
-  claim if result.is_empty() { @contests.all_distinct(contest => contest.id) }
-  claim if result.is_empty() { @repeats_no_place() }
+  claim result.is_empty() == @is_well_formed(map)
 
   var problems = List<Problem>()
   for id, division in @divisions {
-    problems += unknown_districts(:division(id), division.districts.keys(), map)
-    if division.area is some(area) { problems += unknown_districts(:division(id), [area], map) }
+    invariant problems.is_empty()
+      == every done, other in @divisions { _rest.has(done) or names_known_districts(other, map) }
+
+    problems += division_problems(id, division, map)
   }
 
+  spec divisions_pass = problems.is_empty()
   for id, jurisdiction in @jurisdictions {
-    if jurisdiction.names.letters() is some(letters) {
-      problems += repeats(letters.map(letter => "{letter}"))
-        .map(letter => Problem.repeated_letter(id, letter))
-    }
+    invariant problems.is_empty()
+      == (divisions_pass
+        and every done, other in @jurisdictions { _rest.has(done) or other.is_well_formed(map) })
 
-    if jurisdiction.rotation is some(rotation) { problems += order_problems(id, rotation, map) }
+    problems += jurisdiction.problems(id, map)
   }
 
-  for contest in @contests { problems += contest.problems(map) }
+  spec rules_pass = problems.is_empty()
+  for done, contest in @contests {
+    invariant problems.is_empty()
+      == (rules_pass and every other in @contests[..done] { other.is_well_formed(map) })
+
+    problems += contest.problems(map)
+  }
+
   problems + repeats(@contests.map(contest => contest.id)).map(id => Problem.repeated_contest(id))
 }
 
+fn division_problems(id: Text, division: Division, map: Geography) -> List<Problem> {
+  claim result.is_empty() == names_known_districts(division, map)
+
+  var problems = unknown_districts(:division(id), division.districts.keys(), map)
+  if division.area is some(area) { problems += unknown_districts(:division(id), [area], map) }
+  problems
+}
+
+fn Jurisdiction.problems(self, id: Text, map: Geography) -> List<Problem> {
+  claim result.is_empty() == @is_well_formed(map)
+
+  var problems = List<Problem>()
+  if @names.letters() is some(letters) {
+    problems += repeats(letters).map(letter => Problem.repeated_letter(id, "{letter}"))
+  }
+
+  if @rotation is some(rotation) { problems += order_problems(id, rotation, map) }
+  problems
+}
+
 fn Contest.problems(self, map: Geography) -> List<Problem> {
+  claim result.is_empty() == @is_well_formed(map)
+
   names = @names()
   var problems = unknown_districts(:contest(@id), @districts.keys(), map)
   if @id.is_blank() or @title.is_blank() or names.any(name => name.is_blank()) {
@@ -80,7 +142,7 @@ fn Contest.problems(self, map: Geography) -> List<Problem> {
 }
 
 fn order_problems(jurisdiction: Text, rotation: Rotation, map: Geography) -> List<Problem> {
-  claim if result.is_empty() { rotation.order.all_distinct(place => place) }
+  claim result.is_empty() == lists_known_places_once(rotation, map)
 
   unknown = match rotation.by {
     :precinct => rotation.order
@@ -93,18 +155,20 @@ fn order_problems(jurisdiction: Text, rotation: Rotation, map: Geography) -> Lis
 }
 
 fn unknown_districts(part: Part, ids: [Text], map: Geography) -> List<Problem> {
+  claim result.is_empty() == every id in ids { map.districts.has(id) }
+
   ids.filter(id => not map.districts.has(id)).map(id => Problem.unknown_district(part, id))
 }
 
-fn repeats(texts: [Text]) -> List<Text> {
-  claim result.is_empty() == texts.all_distinct(text => text)
+fn repeats<T: Key + Copy + Owned>(items: [T]) -> List<T> {
+  claim result.is_empty() == items.all_distinct(item => item)
 
-  var seen = Set<Text>(), repeated = Set<Text>()
-  for at, text in texts {
-    invariant every other: Text { seen.has(other) == texts[..at].has(other) }
-    invariant repeated.is_empty() == texts[..at].all_distinct(other => other)
+  var seen = Set<T>(), repeated = Set<T>()
+  for at, item in items {
+    invariant every other: T { seen.has(other) == items[..at].has(other) }
+    invariant repeated.is_empty() == items[..at].all_distinct(other => other)
 
-    if not seen.add(text) { repeated.add(text) }
+    if not seen.add(item) { repeated.add(item) }
   }
 
   repeated.into_list()

@@ -149,12 +149,18 @@ internal spec fn has_one_order(index: AreasByUnit) -> Bool {
   }
 }
 
+// The index has the units that are in any area, each with just its own areas, once each.
+internal spec fn lists_areas(index: AreasByUnit, areas: Areas) -> Bool {
+  (every _, ids in index { not ids.is_empty() }) and every unit: Text {
+    areas_at(index, unit).all_distinct(id => id)
+      and every id: Text { areas_at(index, unit).has(id) == lies_in(unit, areas, id) }
+  }
+}
+
 // Lists the areas that each unit is in.
 internal fn areas_by_unit(areas: Areas) -> AreasByUnit {
   claim has_one_order(result)
-  claim every unit: Text {
-    every id: Text { areas_at(result, unit).has(id) == lies_in(unit, areas, id) }
-  }
+  claim lists_areas(result, areas)
 
   ids = ids_in_order(areas)
   var found = AreasByUnit()
@@ -162,6 +168,8 @@ internal fn areas_by_unit(areas: Areas) -> AreasByUnit {
     invariant every unit: Text {
       areas_at(found, unit) == ids[..at].filter(other => lies_in(unit, areas, other))
     }
+
+    invariant every _, listed in found { not listed.is_empty() }
 
     add_area(edit found, id, areas[id])
   }
@@ -182,6 +190,10 @@ internal fn areas_by_unit(areas: Areas) -> AreasByUnit {
 }
 
 fn add_area(edit index: AreasByUnit, id: Text, units: Set<Text>) {
+  claim if every _, ids in old index { not ids.is_empty() } {
+    every _, ids in index { not ids.is_empty() }
+  }
+
   claim every unit: Text {
     areas_at(index, unit)
       == if units.has(unit) { areas_at(old index, unit) + [id] } else { areas_at(old index, unit) }
