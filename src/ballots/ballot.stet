@@ -50,9 +50,21 @@ pub spec fn shows(
     and is_permutation(printed.candidates, contest.names())
 }
 
+// Someone votes on the contest, and its jurisdiction's rule gives each of them an order of names.
+pub spec fn can_lay_out(contest: Contest, election: Election, splits: [Split]) -> Bool {
+  rules = election.jurisdictions.get(contest.jurisdiction) else return false
+  (any split in splits { split.is_in_any(contest.districts) })
+    and rules.names.can_arrange(contest)
+    and if rules.rotation is some(rotation) {
+      rotation.places_voters_once(contest.districts, splits)
+    }
+}
+
 // Returns a ballot for each split of the index, in the same order.
 internal fn ballots_for(election: Election, index: SplitIndex) -> List<Ballot> fails Refused {
   proved require election.repeats_no_place()
+  claim succeeds
+    == every contest in election.contests { can_lay_out(contest, election, index.splits) }
   claim if succeeds {
     result.size == index.splits.size and every at, split in index.splits {
       is_ballot_for(result[at], split, election.contests, election, index.splits)
@@ -67,6 +79,9 @@ internal fn ballots_for(election: Election, index: SplitIndex) -> List<Ballot> f
         is_ballot_for(ballots[at], split, election.contests[..done], election, index.splits)
       }
     }
+
+    invariant problems.is_empty()
+      == every earlier in election.contests[..done] { can_lay_out(earlier, election, index.splits) }
 
     printings = print_contest(contest, election, index) catch refused {
       problems.extend(refused.problems)
@@ -85,6 +100,7 @@ internal fn ballots_for(election: Election, index: SplitIndex) -> List<Ballot> f
 fn print_contest(contest: Contest, election: Election, index: SplitIndex) -> Map<Int, BallotContest>
     fails Refused {
   proved require election.repeats_no_place()
+  claim succeeds == can_lay_out(contest, election, index.splits)
   claim if succeeds {
     every at: Int {
       result.has(at)

@@ -68,6 +68,7 @@ pub fn Geography.splits(self) -> List<Split> {
   }
 
   claim every split in result { split.lists_units_once() }
+  claim every split in result { split.districts.all_distinct(id => id) }
   claim are_all_apart(result)
 
   districts_of = areas_by_unit(@districts)

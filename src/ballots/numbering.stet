@@ -24,6 +24,13 @@ pub fn Numbering.new() -> Numbering {
   Numbering { numbers: Map(), next: 1 }
 }
 
+pub spec fn is_numbered_well(plan: Plan) -> Bool {
+  plan.next_number >= 1
+    and plan.styles.all_distinct(style => style.number)
+    and plan.styles.all_distinct(style => style.ballot)
+    and every style in plan.styles { 1 <= style.number < plan.next_number }
+}
+
 // Fails if the plan's numbers contradict each other, which takes an edit by hand.
 pub fn Numbering.of(plan: Plan) -> Numbering fails Refused {
   claim if succeeds {
@@ -37,11 +44,18 @@ pub fn Numbering.of(plan: Plan) -> Numbering fails Refused {
   }
 
   claim if succeeds { result.next == plan.next_number }
+  claim succeeds == is_numbered_well(plan)
 
   if plan.next_number < 1 { fail damaged(plan.next_number) }
   var numbers = Map<Ballot, Int>(), used = Set<Int>()
-  for style in plan.styles {
+  for done, style in plan.styles {
     invariant every _, number in numbers { used.has(number) }
+    invariant every number: Int {
+      used.has(number) == any earlier in plan.styles[..done] { earlier.number == number }
+    }
+
+    invariant plan.styles[..done].all_distinct(earlier => earlier.number)
+    invariant plan.styles[..done].all_distinct(earlier => earlier.ballot)
 
     is_repeat = used.has(style.number) or numbers.has(style.ballot)
     if is_repeat or not 1 <= style.number < plan.next_number { fail damaged(style.number) }
@@ -62,6 +76,7 @@ pub spec fn Numbering.allows(self, ballot: Ballot, number: Int) -> Bool {
 // Returns a number for each ballot, and the next number that's free after that.
 internal fn Numbering.assign(self, ballots: [Ballot]) -> (List<Int>, Int) fails Refused {
   proved require ballots.all_distinct(ballot => ballot)
+  claim if @next + ballots.size <= Int.max_value() { succeeds }
   claim if succeeds {
     (numbers, next) = result
     numbers.size == ballots.size
@@ -74,6 +89,7 @@ internal fn Numbering.assign(self, ballots: [Ballot]) -> (List<Int>, Int) fails 
   for done, ballot in ballots {
     invariant numbers.size == done and next >= @next and numbers.all_distinct(number => number)
     invariant every at, number in numbers { 1 <= number < next and @allows(ballots[at], number) }
+    invariant next <= @next + done
 
     if @numbers.get(ballot) is some(had) {
       numbers.push(had)

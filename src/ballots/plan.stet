@@ -4,8 +4,8 @@ pub module
 part plan_lemmas
 
 import json { Json }
-import ./ballot { Ballot, ballots_for, is_ballot_for }
-import ./coverage { covers, overlap_nowhere, precinct_problems }
+import ./ballot { Ballot, ballots_for, can_lay_out, is_ballot_for }
+import ./coverage { covers, overlap_nowhere, precinct_problems, precincts_tile }
 import ./election { Election }
 import ./geography { Geography, Split }
 import ./numbering { Numbering }
@@ -49,6 +49,19 @@ pub spec fn Plan.continues(self, previous: Numbering) -> Bool {
   }
 }
 
+// The map has no gap or overlap, and the election names only what's on it.
+pub spec fn passes_checks(election: Election, map: Geography, splits: [Split]) -> Bool {
+  election.is_well_formed(map) and precincts_tile(map) and every _, division in election.divisions {
+    every split in splits { division.fits(split) }
+  }
+}
+
+// There's nothing to refuse in the election, on a map that has `splits`.
+pub spec fn is_sound(election: Election, map: Geography, splits: [Split]) -> Bool {
+  passes_checks(election, map, splits)
+    and every contest in election.contests { can_lay_out(contest, election, splits) }
+}
+
 // Returns the style for the voters of a map unit, or none if they have no ballot. Fails for a unit
 // that isn't on the map. It searches the whole plan, so for many units, loop over `styles` instead.
 pub fn Plan.style_for(self, unit: Text) -> read Style? fails UnknownUnit {
@@ -70,6 +83,13 @@ pub fn Plan.style_for(self, unit: Text) -> read Style? fails UnknownUnit {
 // that it finds, and then issues nothing.
 pub fn generate(election: Election, map: Geography, previous: Numbering = Numbering()) -> Plan
     fails Refused {
+  // Only a sound election gets styles, and it always does, unless the numbers have run out.
+  claim if succeeds { is_sound(election, map, map.splits()) }
+  claim if is_sound(election, map, map.splits())
+      and previous.next + map.splits().size <= Int.max_value() {
+    succeeds
+  }
+
   // Each voter is in a split of their own precinct and districts, which gets the right ballot.
   claim if succeeds {
     every split in map.splits() { result.has_split(split) }
@@ -121,27 +141,27 @@ pub fn generate(election: Election, map: Geography, previous: Numbering = Number
 }
 
 fn check_input(election: Election, map: Geography, index: SplitIndex) fails Refused {
-  claim if succeeds { election.repeats_no_place() }
-  claim if succeeds { election.contests.all_distinct(contest => contest.id) }
-  claim if succeeds { overlap_nowhere(map.precincts) }
-  claim if succeeds {
-    every _, units in map.districts { covers(map.precincts, units) }
-  }
-
-  claim if succeeds {
-    every _, division in election.divisions {
-      every split in index.splits { division.fits(split) }
-    }
-  }
+  claim succeeds == passes_checks(election, map, index.splits)
 
   var problems = election.problems(map) + precinct_problems(map)
-  for id, division in election.divisions { problems += division.problems(id, index) }
+  for id, division in election.divisions {
+    invariant problems.is_empty()
+      == (election.is_well_formed(map)
+        and precincts_tile(map)
+        and every done, other in election.divisions {
+          _rest.has(done) or every split in index.splits { other.fits(split) }
+        })
+
+    problems += division.problems(id, index)
+  }
+
   if not problems.is_empty() { fail Refused { problems } }
 }
 
 // New styles are numbered in the order of their first splits.
 fn into_styles(splits: [Split], ballots: [Ballot], previous: Numbering) -> Plan fails Refused {
   proved require splits.size == ballots.size
+  claim if previous.next + splits.size <= Int.max_value() { succeeds }
   claim if succeeds {
     every split in splits { result.has_split(split) }
   }
@@ -209,6 +229,7 @@ fn group_by_ballot(splits: [Split], ballots: [Ballot]) -> Map<Ballot, List<Split
     every split in members { gets(split, ballot, splits, ballots) }
   }
 
+  claim result.size <= splits.size
   claim every _, members in result { not members.is_empty() }
   claim every split: Split { count_in_groups(result, split) == splits.count_of(split) }
 
@@ -222,6 +243,7 @@ fn group_by_ballot(splits: [Split], ballots: [Ballot]) -> Map<Ballot, List<Split
       every member in members { gets(member, ballot, splits, ballots) }
     }
 
+    invariant groups.size <= done
     invariant every _, members in groups { not members.is_empty() }
     invariant every member: Split {
       count_in_groups(groups, member) == splits[..done].count_of(member)

@@ -34,6 +34,12 @@ pub spec fn Rotation.places_once(self, split: Split) -> Bool {
   }
 }
 
+pub spec fn Rotation.places_voters_once(self, districts: Set<Text>, splits: [Split]) -> Bool {
+  every split in splits {
+    if split.is_in_any(districts) { @places_once(split) }
+  }
+}
+
 // The split is at just one place in the order, and `steps` places before that one take a turn.
 pub spec fn Rotation.gives(
   self,
@@ -71,6 +77,7 @@ internal fn Rotation.steps_by_split(
   index: SplitIndex,
 ) -> Map<Int, Size> fails Refused {
   proved require @order.all_distinct(place => place)
+  claim succeeds == @places_voters_once(districts, index.splits)
   claim if succeeds {
     every at, split in index.splits {
       if split.is_in_any(districts) {
@@ -91,6 +98,8 @@ internal fn Rotation.steps_by_split(
       }
     }
 
+    invariant problems.is_empty() or not @places_voters_once(districts, index.splits)
+
     split = index.splits[at]
     places = @places_of(split).filter(place => turns.has(place))
     if places is [place] {
@@ -101,6 +110,14 @@ internal fn Rotation.steps_by_split(
       prove @places_once(split)
       found[at] = turns[place]
     } else {
+      prove places.all_distinct(place => place)
+      prove every other: Text {
+        places.has(other) == (@is_at(split, other) and @order.has(other))
+      }
+
+      prove places.is_empty()
+        or (places[0] != places[1] and places.has(places[0]) and places.has(places[1]))
+      prove not @places_once(split)
       problems.push(@misplaced(jurisdiction, split, places))
     }
   }
@@ -169,6 +186,7 @@ fn Rotation.voting_places(self, districts: Set<Text>, index: SplitIndex) -> Set<
 
 fn Rotation.places_of(self, split: Split) -> List<Text> {
   claim every place: Text { result.has(place) == @is_at(split, place) }
+  claim if split.districts.all_distinct(id => id) { result.all_distinct(place => place) }
 
   match @by {
     :precinct => [split.precinct]

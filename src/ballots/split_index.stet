@@ -4,6 +4,7 @@ import ./geography { Split }
 
 pub type SplitIndex { pub readonly splits: List<Split>, by_district: Map<Text, List<Int>> }
   claim indexes(@by_district, @splits)
+  claim every split in @splits { split.districts.all_distinct(id => id) }
 
 spec fn indexes(by_district: Map<Text, List<Int>>, splits: [Split]) -> Bool {
   every id: Text {
@@ -15,6 +16,7 @@ spec fn indexes(by_district: Map<Text, List<Int>>, splits: [Split]) -> Bool {
 }
 
 pub fn SplitIndex.new(take splits: List<Split>) -> SplitIndex {
+  proved require every split in splits { split.districts.all_distinct(id => id) }
   claim result.splits == old splits
 
   var by_district = Map<Text, List<Int>>()
