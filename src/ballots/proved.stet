@@ -5,8 +5,8 @@ import ./coverage { Division, overlap_nowhere }
 import ./election { Contest, Election }
 import ./geography { Geography, Split, are_all_apart, has_split_for, lies_in }
 import ./name_order { start_is_unique }
-import ./numbering { Numbering }
-import ./plan { generate }
+import ./numbering { Numbering, is_numbered_well }
+import ./plan { Plan, generate }
 
 // No voter is left out of the plan, or listed in it twice.
 pub proof fn voters_are_listed_once(election: Election, map: Geography, previous: Numbering) {
@@ -108,6 +108,31 @@ pub proof fn divisions_hold_each_voter_once(
     } by {
       division_suits_units(division, split, map)
     }
+  }
+}
+
+// A plan can always be the next run's previous one. A ballot that was printed for it is then never
+// given out under another number, and nor is its number, or a retired one, given to another ballot.
+pub proof fn printed_ballots_stay_valid(
+  first: (Election, Geography),
+  second: (Election, Geography),
+  previous: Numbering,
+) {
+  claim if generate(first.0, first.1, previous) returns plan { is_numbered_well(plan) }
+  claim if generate(first.0, first.1, previous) returns was
+      and Numbering.of(was) returns numbering
+      and generate(second.0, second.1, numbering) returns now {
+    keeps_numbers(was, now)
+  }
+}
+
+pub spec fn keeps_numbers(was: Plan, now: Plan) -> Bool {
+  now.next_number >= was.next_number and every style in now.styles {
+    (every earlier in was.styles {
+      (style.number == earlier.number) == (style.ballot == earlier.ballot)
+    })
+      and (style.number >= was.next_number
+        or any earlier in was.styles { style.number == earlier.number })
   }
 }
 
