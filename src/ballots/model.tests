@@ -1,5 +1,6 @@
 // Compares the library with a slow model of the spec, on small generated elections. The model looks
 // at one map unit at a time, and calls nothing of the library's.
+import csv
 import random
 import ./ballot { Ballot, BallotContest }
 import ./coverage { Division }
@@ -23,13 +24,39 @@ data SoundUnit { precinct: Precinct, ward: Ward?, is_east: Bool, in_school: Bool
 // These usually leave a gap or an overlap, but not always.
 type Slip = toggle_precinct(Precinct) | toggle_district(District)
 
-type Rule = fixed | by_precinct(Count) | by_side
-type NameCount = Int where 0 <= it <= 4
-data Race { districts: (District, District), name_count: NameCount, rule: Rule, is_sorted: Bool }
+// A seed shuffles the supplied order of places, or draws the alphabet.
+type Rule = fixed | by_precinct(Count, seed: u8) | by_side(Count, seed: u8)
+type Start = as_listed | a_to_z | drawn(seed: u8)
 
-const precinct_order: List<Precinct> = [:p3, :p1, :p4, :p2]
-const side_order: List<District> = [:west, :east]
-const names: List<Text> = ["Cy", "Al", "Di", "Bo"]
+// Several begin alike, and no printed name sorts as its surname does.
+table Person | printed: Str  | sort_name: Str | surname: Str | given: Str {
+  zoe        | "Zoe Lee"     | "Lee, Zoe"     | "LEE"        | "ZOE"
+  al         | "Al Leeds"    | "Leeds, Al"    | "LEEDS"      | "AL"
+  ann        | "Ann Lee"     | "LEE,Ann"      | "LEE"        | "ANN"
+  hugh       | "Hugh de Wit" | "de Wit, Hugh" | "DEWIT"      | "HUGH"
+  gus        | "Gus DeVos"   | "DeVos, Gus"   | "DEVOS"      | "GUS"
+  max        | "Max O'Hara"  | "O'Hara, Max"  | "OHARA"      | "MAX"
+  jo         | "J.-O. Ogle"  | "Ogle, J.-O."  | "OGLE"       | "JO"
+  moby       | "Moby"        | "Moby"         | "MOBY"       | ""
+}
+
+data Race { districts: (District, District), listed: List<Person>, rule: Rule, start: Start }
+
+fn Race.people(self) -> List<Person> { Set.of(@listed).keys() }
+
+fn shuffled<T: Copy + Owned>(items: [T], seed: u64) -> List<T> {
+  var order = copy items, rng = random.new(seed)
+  rng.shuffle(edit order)
+  order
+}
+
+fn precinct_order(seed: u8) -> List<Precinct> { shuffled(Precinct.all, seed) }
+fn side_order(seed: u8) -> List<District> { shuffled([District.west, :east], seed) }
+
+fn Start.alphabet(self) -> List<u8> {
+  letters = List.filled_by(26, at => u8(65 + at))
+  if self is :drawn(seed) { shuffled(letters, seed) } else { letters }
+}
 
 // The first four units put every precinct and district on the map.
 fn units_of(extra: [SoundUnit]) -> List<Unit> {
@@ -55,10 +82,8 @@ fn toggle<T: Equal + Copy + Owned>(edit items: List<T>, item: T) {
 
 // The seed shuffles the order in which units and areas are added.
 fn map_of(units: [Unit], seed: u64) -> Geography {
-  var order = List.filled_by(units.size, at => at), rng = random.new(seed)
-  rng.shuffle(edit order)
   var precincts = Areas(), districts = Areas()
-  for at in order {
+  for at in shuffled(List.filled_by(units.size, at => at), seed) {
     for id in units[at].precincts { precincts.get_or_insert(id.name, Set()).add("{at}") }
     for id in units[at].districts { districts.get_or_insert(id.name, Set()).add("{at}") }
   }
@@ -74,16 +99,20 @@ fn election_of(races: [Race]) -> Election {
   for at, race in races {
     rotation: Rotation? = match race.rule {
       :fixed => none
-      :by_precinct(count) => Rotation {
+      :by_precinct(count, seed) => Rotation {
         by: :precinct,
-        order: precinct_order.map(id => "{id.name}"),
+        order: precinct_order(seed).map(id => "{id.name}"),
         count,
       }
-      :by_side => Rotation { by: :district, order: ids(side_order) }
+      :by_side(count, seed) => Rotation { by: :district, order: ids(side_order(seed)), count }
     }
 
     jurisdictions["j{at}"] = Jurisdiction {
-      names: if race.is_sorted { :alphabetical } else { :as_listed },
+      names: match race.start {
+        :as_listed => :as_listed
+        :a_to_z => :alphabetical
+        :drawn(_) => :alphabet(race.start.alphabet().utf8_lossy())
+      },
       rotation,
     }
 
@@ -92,7 +121,8 @@ fn election_of(races: [Race]) -> Election {
       title: "Office",
       jurisdiction: "j{at}",
       districts: Set.of(ids([race.districts.0, race.districts.1])),
-      candidates: names[..race.name_count].map(name => Candidate { name, sort_name: name }),
+      candidates: race.people()
+        .map(person => Candidate { name: person.printed, sort_name: person.sort_name }),
     })
   }
 
@@ -114,24 +144,49 @@ fn votes_on(unit: Unit, race: Race) -> Bool {
   unit.districts.has(race.districts.0) or unit.districts.has(race.districts.1)
 }
 
+// Tries each letter of the alphabet in turn. A word that has run out comes first.
+fn is_spelled_before(word: [u8], other: [u8], alphabet: [u8]) -> Bool {
+  for at in 0..min(word.size, other.size) {
+    if word[at] == other[at] { continue }
+    return alphabet.first_where(letter => letter == word[at] or letter == other[at]) == word[at]
+  }
+
+  word.size < other.size
+}
+
+fn starting_names(race: Race) -> List<Text> {
+  var people = race.people()
+  if race.start is not :as_listed {
+    alphabet = race.start.alphabet()
+    people.sort_with((a, b) => if a.surname == b.surname {
+      is_spelled_before(a.given, b.given, alphabet)
+    } else {
+      is_spelled_before(a.surname, b.surname, alphabet)
+    })
+  }
+
+  people.map(person => "{person.printed}")
+}
+
 // Walks the supplied order up to the unit's place, and moves the top name down at each turn.
 fn model_names(unit: Unit, race: Race, units: [Unit]) -> List<Text> {
-  var order = copy names[..race.name_count]
-  if race.is_sorted { order.sort() }
+  var order = starting_names(race)
   if order.is_empty() { return order }
 
   voters = units.filter(other => votes_on(other, race))
   match race.rule {
     :fixed => {}
-    :by_precinct(count) => for precinct in precinct_order {
+    :by_precinct(count, seed) => for precinct in precinct_order(seed) {
       if unit.precincts.has(precinct) { break }
       if count is :all or voters.any(voter => voter.precincts.has(precinct)) {
         move_top_down(edit order)
       }
     }
-    :by_side => for side in side_order {
+    :by_side(count, seed) => for side in side_order(seed) {
       if unit.districts.has(side) { break }
-      if voters.any(voter => voter.districts.has(side)) { move_top_down(edit order) }
+      if count is :all or voters.any(voter => voter.districts.has(side)) {
+        move_top_down(edit order)
+      }
     }
   }
 
@@ -203,6 +258,12 @@ test "each unit gets the model's ballot, and shares a split or a style just when
 
   expect plan.styles.map(style => style.number) == List.filled_by(plan.styles.size, at => at + 1)
   expect plan.styles.all(style => not style.splits.is_empty())
+
+  // Going by precinct and then by the bytes of unit ids, each new style has the next number.
+  in_order =
+    List.filled_by(units.size, at => at).sorted_by(at => (Int(units[at].precincts[0]), "{at}"))
+  expect Set.of(in_order.filter_map(at => answers[at].style)).keys()
+    == plan.styles.map(style => style.number)
 }
 
 test "styles are refused just when the map has a gap or an overlap" (
@@ -241,15 +302,16 @@ test "the order of the map's rows changes nothing" (
 test "no name comes first in two more of a contest's precincts than another does" (
   extra: List<SoundUnit>,
   race: Race,
+  seed: u8,
 ) {
-  fair = Race { ..race, rule: :by_precinct(:voting) }
+  fair = Race { ..race, rule: :by_precinct(:voting, seed) }
   var leaders = Map<Text, Text>()
   for style in generate(election_of([fair]), map_of(units_of(extra), 0)).styles {
     leader = style.ballot[0].candidates.first() else continue
     for split in style.splits { leaders[split.precinct] = leader }
   }
 
-  leads = names[..race.name_count].map(name => leaders.count((_, leader) => leader == name))
+  leads = race.people().map(person => leaders.count((_, leader) => leader == person.printed))
   expect leads.all(one => leads.all(other => one - other <= 1))
 }
 
@@ -258,13 +320,46 @@ test "over saved runs, a number never names two ballots" (
 ) {
   var previous = Numbering(), issued = Map<Int, Ballot>()
   for (extra, first, second) in runs {
-    plan = generate(election_of([first, second]), map_of(units_of(extra), 0), previous)
+    units = units_of(extra)
+    plan = generate(election_of([first, second]), map_of(units, 0), previous)
     for style in plan.styles {
       expect issued.get_or_insert(style.number, style.ballot) == style.ballot
+    }
+
+    // A voter's row of the CSV leads to the model's ballot, whichever numbers are retired by now.
+    rows = csv.rows(report.as_csv(plan), ',')[1..]
+    expect rows.size == units.size
+    for at, unit in units {
+      [row] = rows.filter(row => row[0] == "{at}") else panic("unit {at} has one row")
+      number = row[3].to_int()
+      expect number == plan.style_for("{at}")?.number
+      expect (if number is some(style) { issued[style] } else { Ballot() })
+        == model_ballot(unit, [first, second], units)
     }
 
     saved = input.read_plan(report.as_json(plan))
     expect saved == plan
     previous = Numbering.of(saved)
+  }
+}
+
+// The order may leave out districts, repeat them, or have some that cross each other.
+test "a rotation is refused just when it repeats a place, or has a voter at none or several" (
+  extra: List<SoundUnit>,
+  race: Race,
+  order: (District, District?, District?),
+  count: Count,
+) {
+  units = units_of(extra)
+  places = [some(order.0), order.1, order.2].filter_map(place => place)
+  var election = election_of([race])
+  election.jurisdictions["j0"].rotation = Rotation { by: :district, order: ids(places), count }
+  has_each_voter_once = units.all(
+    unit => not votes_on(unit, race) or places.count(place => unit.districts.has(place)) == 1
+  )
+  if has_each_voter_once and Set.of(places).size == places.size {
+    expect generate(election, map_of(units, 0)) succeeds
+  } else {
+    expect generate(election, map_of(units, 0)) fails Refused { .. }
   }
 }
