@@ -1,5 +1,6 @@
 // These tests run the real main on a simulated machine.
 import json
+import random
 import server/scenarios { CommandResult, run_command, start_command, write_file }
 
 const election: Str = embed "../example/election.json"
@@ -95,6 +96,34 @@ test "once numbers are retired, the CSV still has the numbers of the report" wit
   })
 }
 
+test "each run's JSON carries the numbers on, so a ballot that comes back gets a new one"
+    with scenarios {
+  with_example(() => {
+    write_file("first", run_command("e p d --format json").stdout)
+    write_file("changed", election.replace("Dev Rao", "Devi Rao"))
+    write_file("second", run_command("changed p d --format json --previous first").stdout)
+    third = json.parse(run_command("e p d --format json --previous second").stdout)
+    expect third.at("styles").items().map(style => style.at("number").int()) == [1, 4, 5, 8, 9]
+    expect third.at("next_number").int() == 10
+  })
+}
+
+fn shuffle_rows(text: Str, seed: u64) -> Text {
+  var lines = text.lines(), rng = random.new(seed)
+  rng.shuffle(edit lines[1..])
+  lines.join("\n")
+}
+
+test "the order of the files' rows changes no output" (seed: u64, format: Format) with scenarios {
+  with_example(() => {
+    command = "e p d --format {format.name}"
+    expected = run_command(command).stdout
+    write_file("p", shuffle_rows(precincts, seed))
+    write_file("d", shuffle_rows(districts, seed))
+    expect run_command(command) == CommandResult { stdout: expected }
+  })
+}
+
 test "an empty previous file doesn't pass for a first run" with scenarios {
   with_example(() => {
     write_file("first", "")
@@ -135,6 +164,14 @@ test "a line break in a name can't add a line to the report" with scenarios {
     write_file("e", election.replace("Ann Lee", `Ann\nLee`))
     expect run_command("e p d")
       == CommandResult { stdout: styles.replace("Ann Lee", "Ann\u{fffd}Lee") }
+  })
+}
+
+test "a line break in an id can't add a line to the messages" with scenarios {
+  with_example(() => {
+    write_file("d", districts + "school,\"9\n9\"\n")
+    expect run_command("e p d").stderr.lines()[0]
+      == "ballot-styles: gap: no precinct has unit 9\u{fffd}9 (in school)"
   })
 }
 

@@ -60,10 +60,16 @@ write_areas("districts.csv", "district", ((name, x, y) for x, y in units for nam
 
 first = run("--format", "json")
 assert first.returncode == 0, first.stderr
+
+# Retire every other number, so that a style's number isn't its position in the list.
+plan = json.loads(first.stdout)
+plan["next_number"] *= 2
+for style in plan["styles"]:
+    style["number"] *= 2
 with open("first.json", "w") as file:
-    file.write(first.stdout)
+    json.dump(plan, file)
 ballots = {style["number"]: [(contest["id"], contest["candidates"]) for contest in style["ballot"]]
-           for style in json.loads(first.stdout)["styles"]}
+           for style in plan["styles"]}
 assert len({repr(ballot) for ballot in ballots.values()}) == len(ballots)
 print(f"{len(units)} units, {len(order)} precincts, {len(contests)} contests, {len(ballots)} styles")
 

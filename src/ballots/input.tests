@@ -1,5 +1,5 @@
 import ./election { Jurisdiction }
-import ./helpers { areas, contest, election_of }
+import ./helpers { areas, contest, election_of, words }
 import ./rotation { Rotation }
 
 test "rows are gathered into areas, and a repeated row changes nothing" {
@@ -10,6 +10,10 @@ test "rows are gathered into areas, and a repeated row changes nothing" {
 test "a spreadsheet's export is read, and leading zeros are kept" {
   text = "\u{feff}Unit,People, District\r\n007 ,12,\"city\u{a0}\"\r\n\r\n7,3,city"
   expect read_areas(text, "district") == areas("city: 007 7")
+}
+
+test "ids that differ only in case are different" {
+  expect read_areas("precinct,unit\nP1,a\nP1,A\np1,b\n", "precinct") == areas("P1: a A; p1: b")
 }
 
 table Damage | text: Str                 | message: Str {
@@ -34,6 +38,48 @@ test "an election is read from JSON" {
     """
   rules = Jurisdiction { rotation: Rotation { by: :precinct, order: ["P2", "P1"], count: :voting } }
   expect read_election(text) == election_of([contest("mayor", "city", "A")], rules)
+}
+
+fn read_rules(text: Str) -> Jurisdiction {
+  read_election("\{\"contests\": [], \"jurisdictions\": \{\"j\": {text}}}").jurisdictions["j"]
+}
+
+test "each rule is read as README.md spells it" {
+  expect read_rules(`{}`) == Jurisdiction { names: :as_listed, rotation: none }
+  expect read_rules(`{"names": "as_listed"}`).names == :as_listed
+  expect read_rules(`{"names": "alphabetical"}`).names == :alphabetical
+  expect read_rules(`{"names": {"alphabet": "RWQ"}}`).names == :alphabet("RWQ")
+  expect read_rules(
+    `{"rotation": {"by": "district", "order": ["b", "a"], "count": "all"}}`
+  ).rotation == Rotation { by: :district, order: words("b a"), count: :all }
+}
+
+test "a rule that's misspelled or given twice is refused" {
+  expect read_rules(
+    each(
+      `{"names": "alphabetic"}`,
+      `{"names": "alphabetical", "names": "as_listed"}`,
+      `{"rotation": {"by": "ward", "order": []}}`,
+      `{"rotation": {"by": "precinct", "order": [], "counts": "all"}}`,
+    )
+  ) fails Malformed { .. }
+}
+
+test "a district can't be listed twice" {
+  expect read_election(
+    `{"jurisdictions": {}, "contests": [], "divisions": {"d": {"districts": ["a", "a"]}}}`
+  ) fails Malformed { .. }
+}
+
+test "a previous plan with a missing or unknown field is refused" {
+  expect read_plan(`{"styles": [], "without_ballot": [], "next_number": 3}`).next_number == 3
+  expect read_plan(
+    each(
+      `{"without_ballot": [], "next_number": 3}`,
+      `{"styles": [], "without_ballot": []}`,
+      `{"styles": [], "without_ballot": [], "next_number": 3, "retired": [7]}`,
+    )
+  ) fails Malformed { .. }
 }
 
 test "a misspelled field is refused" {

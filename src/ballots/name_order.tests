@@ -37,6 +37,17 @@ test "a letter outside the alphabet is refused, and an alphabet may add it" {
     == "Penn / Pen\u{303}a"
 }
 
+test "nothing else in ASCII is dropped from a name" {
+  mark = Char(u8(each(33..127)))
+  is_known = mark is 'a'..='z' | 'A'..='Z' | ',' | '.' | '-' | '\''
+  expect arranged(:alphabetical, "Lee{mark}")
+    == if is_known {
+      "Lee{mark}"
+    } else {
+      "contest x can't sort Lee{mark}, since its jurisdiction's alphabet has no {mark}"
+    }
+}
+
 test "a tie is refused" {
   expect arranged(:alphabetical, "ONeil / Lee / O'Neil")
     == "contest x can't sort ONeil and O'Neil, since their sort names tie"
