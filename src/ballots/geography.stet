@@ -208,9 +208,7 @@ fn ids_in_order(areas: Areas) -> List<Text> {
   claim every id: Text { result.has(id) == areas.has(id) }
   claim result.all_distinct(id => id)
 
-  ids = areas.keys().sorted_by(id => (counting_key(id), id[..]))
-  proof permutation_distinct(ids, areas.keys(), id => id)
-  ids
+  areas.keys().sorted_by(id => (counting_key(id), id[..]))
 }
 
 // Cuts an id into runs of digits and of other bytes. A number is led by how many digits it has, so

@@ -91,10 +91,6 @@ fn NameOrder.keys_by_name(self, contest: Contest, alphabet: [Char]) -> Map<Text,
 
   var keys = Map<Text, SortKey>()
   for done, candidate in contest.candidates {
-    invariant every earlier in contest.candidates[..done] {
-      @can_sort(earlier) and keys.has(earlier.name)
-    }
-
     invariant if contest.candidates.all_distinct(other => other.name) {
       every earlier in contest.candidates[..done] { keys.get(earlier.name) == @key_of(earlier) }
     }
@@ -121,7 +117,6 @@ fn sort_without_ties(names: [Text], keys: Map<Text, SortKey>, contest: Text) -> 
     every upper in 0..lower { not keys[sorted[lower]] < keys[sorted[upper]] }
   }
 
-  proof permutation_distinct(sorted, names, name => keys[name])
   for at in 1..sorted.size {
     invariant every lower in 0..min(at, sorted.size) {
       every upper in 0..lower { keys[sorted[upper]] < keys[sorted[lower]] }

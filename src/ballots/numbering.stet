@@ -54,9 +54,6 @@ pub fn Numbering.of(plan: Plan) -> Numbering fails Refused {
       used.has(number) == any earlier in plan.styles[..done] { earlier.number == number }
     }
 
-    invariant plan.styles[..done].all_distinct(earlier => earlier.number)
-    invariant plan.styles[..done].all_distinct(earlier => earlier.ballot)
-
     is_repeat = used.has(style.number) or numbers.has(style.ballot)
     if is_repeat or not 1 <= style.number < plan.next_number { fail damaged(style.number) }
     numbers[style.ballot] = style.number
@@ -89,7 +86,6 @@ internal fn Numbering.assign(self, ballots: [Ballot]) -> (List<Int>, Int) fails 
   for done, ballot in ballots {
     invariant numbers.size == done and next >= @next and numbers.all_distinct(number => number)
     invariant every at, number in numbers { 1 <= number < next and @allows(ballots[at], number) }
-    invariant next <= @next + done
 
     if @numbers.get(ballot) is some(had) {
       numbers.push(had)

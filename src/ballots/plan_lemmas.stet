@@ -26,9 +26,6 @@ proof fn styles_hold_groups(
       == count_in_groups(groups, split)
   } by {
     count_by_style(sorted, split)
-    permutation_sum(sorted, styles, style => style.splits.count_of(split))
-    prove styles.sum(style => style.splits.count_of(split))
-      == distinct.sum(ballot => members_of(groups, ballot).count_of(split))
     prove count_in_groups(groups, split)
       == groups.keys().sum(ballot => members_of(groups, ballot).count_of(split))
     sum_without_empty_ballot(groups.keys(), ballot => members_of(groups, ballot).count_of(split))

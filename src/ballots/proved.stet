@@ -21,6 +21,8 @@ pub proof fn voters_are_listed_once(election: Election, map: Geography, previous
       every unit in units { times_listed(unit, plan.splits()) == 1 }
     } by {
       listed_once(unit, precinct, map.splits(), map)
+
+      // The plan only puts the map's splits in another order.
       permutation_sum(plan.splits(), map.splits(), split => split.units.count_of(unit))
     }
   }
