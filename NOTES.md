@@ -4,6 +4,7 @@
 - **Does a precinct that doesn't vote on a contest use up a turn of its rotation?** By default it doesn't, since a contest in every second precinct could then always start with the same name. A jurisdiction whose law says otherwise can choose `"count": "all"`.
 - **May a district reach past the precincts, or past the area that it helps to divide?** We report both, as we do gaps and overlaps. The first would leave voters with no ballot, and the second would give a city's contest to voters outside it. So a county has to trim statewide districts to its own map.
 - **Who orders the contests?** The election does, in one list for all ballots. A jurisdiction's rules only order candidates.
+- **Should a sort name with an empty part be refused?** Today the empty part comes before any other. So `", Zed"`, with its surname left out, starts at the top, and `"Lee,"` follows `"Lee"` and doesn't tie with it.
 
 ## Rules that must always hold
 1. Every voter is in exactly one split, with those of their precinct who share all the same districts.
@@ -12,6 +13,8 @@
 4. Splits share a style when their contests and candidate order both match, and only then.
 5. No style is issued while there's a gap or an overlap among the precincts, or among districts that are meant to divide an area.
 6. Style numbers don't depend on the order of the map's rows. Given the previous run, an unchanged ballot keeps its number, and no number passes to a different ballot.
+7. Every style has a contest and a split, and an election with none of the mistakes that README.md and these notes list isn't refused.
+8. The text, the CSV, the JSON and `style_for` all give a voter the same style.
 
 ## Other rules that a user would notice
 - A split with no contests gets no style. It's listed under "No ballot", and its CSV rows have an empty style.

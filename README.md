@@ -69,14 +69,29 @@ Copy src/ballots/ into your project, and add the line `folder src/ballots restri
 
 ## What's proved, and what's tested
 **Proved,** for every plan that `generate` returns (see plan.stet and proved.stet):
-- Every unit of a precinct is in a split of that precinct, which has just that unit's districts.
+- Every unit of a precinct is listed exactly once, in a split of that precinct which has just that unit's districts. Two units share a split just when they share a precinct and all their districts, and no split is empty.
 - A split's ballot has each contest for its districts once, in the election's order, and no others.
-- Each contest's names are rotated from their starting order by its own jurisdiction's rule, and none is lost or repeated.
-- No two styles have the same ballot or the same number, and a style's splits all have its ballot.
+- A contest's names start as listed, or sorted with no ties by A to Z or by the drawn alphabet, as its own jurisdiction's rule says. Reading the letters from a sort name or a drawn alphabet is only tested. That's the cutting at commas, and the dropping of case, spaces and punctuation.
+- The names are then rotated by that rule, and none is lost or repeated. No order repeats a place, and each split that votes on a rotating contest is at exactly one. So only one ballot is right for a split.
+- No two styles have the same ballot or the same number. A style has at least one contest and one split, and its splits all have its ballot.
 - No unit is in two precincts, and every unit of a district is in one. Each unit of a divided area is in exactly one of the division's districts, and no unit outside it is in any.
-- A ballot that the previous plan had keeps its number, and any other gets one that's no lower than that plan's `next_number`. That never goes down, and is above every number in use.
+- A ballot that the previous plan had keeps its number, and any other gets one that's no lower than that plan's `next_number`. That never goes down, and is above every number in use. `Numbering.of` never refuses a plan that `generate` returned.
+
+**Proved of refusals:** `generate` refuses just those elections that aren't sound, unless the previous plan's `next_number` is so near 2^63 that the numbers could run out. `is_sound`, in plan.stet, says what's sound:
+- The precincts and the divisions have no gap or overlap, and each district, precinct and jurisdiction that's named exists.
+- No contest's id, title or candidate's name is blank. Nothing repeats among the contests' ids, a contest's names, an alphabet or an order.
+- Someone votes on each contest, its names can be sorted if they have to be, and its rotation has one place for each of its splits.
+
+**Proved of the output,** for any plan (see report.stet):
+- The CSV is its header and then one row for each unit that the plan lists, with that unit's precinct, split and style number. How a split's id is spelled, as in P2.3, is only tested.
+- The JSON means just that plan. That `--previous` reads it back is only tested.
+- `style_for` returns a style that lists the unit, or none for a unit that's listed with no ballot. It fails just when the plan doesn't list the unit.
+
+The proofs assume the claims of Stet's own libraries, and say nothing of a run that panics, runs out of memory or never ends. None covers the reading of files, or the command.
 
 **Only tested:**
-- Against a slow model, on generated elections: a sound election isn't refused, no unit is listed twice, a precinct is split no further than it has to be, and the order of the map's rows changes nothing.
-- By examples: sorting names into their starting order, the checks on a rotation's order, the wording of problems, `style_for`, reading and writing the files, and the command.
+- Against a slow model, on generated elections with drawn alphabets and shuffled orders: the order of the map's rows changes nothing, new styles are numbered in precinct order, and the CSV leads each unit to its ballot after numbers have been retired.
+- On generated names: the letters that are read from sort names and alphabets.
+- On generated plans, with gaps in their numbers and ids that need quotes: the text report agrees with the CSV, the JSON and `style_for`, and the JSON reads back.
+- By examples: which problems a refusal lists and how they're worded, the order of precincts and districts, reading the files, and the command.
 - At size: test/large.py checks every ballot of a county with 90,000 units and 10,000 styles, for which a run takes about a second. A state with 520,000 units and 57,000 styles took 8 seconds, and up to 2.7 GB.

@@ -48,6 +48,11 @@ test "nothing else in ASCII is dropped from a name" {
     }
 }
 
+test "a part with no letters comes before any other, and still counts" {
+  expect arranged(:alphabetical, "Lee, Al / Lee, / Lee / Abe / , Zed")
+    == ", Zed / Abe / Lee / Lee, / Lee, Al"
+}
+
 test "a tie is refused" {
   expect arranged(:alphabetical, "ONeil / Lee / O'Neil")
     == "contest x can't sort ONeil and O'Neil, since their sort names tie"

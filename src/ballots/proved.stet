@@ -1,5 +1,5 @@
-// The harms that `generate` never does, each stated of a voter's map unit and the raw input. They
-// don't rely on how the rules in the other modules are worded.
+// The harms that `generate` never does. Most are stated of a voter's map unit and the raw input, so
+// that they don't rely on how the rules in the other modules are worded.
 import ./ballot { BallotContest, is_ballot_for, shows }
 import ./coverage { Division, overlap_nowhere }
 import ./election { Contest, Election }
