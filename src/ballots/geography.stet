@@ -82,6 +82,11 @@ pub fn Geography.splits(self) -> List<Split> {
     invariant every split in splits { precincts[..at].has(split.precinct) }
     invariant are_all_apart(splits)
 
+    // A split's districts are those of its first unit, which has each just once.
+    invariant every split in splits {
+      split.lists_units_once() and split.districts == areas_at(districts_of, split.units[0])
+    }
+
     splits.append(split_precinct(precinct, @precincts[precinct], districts_of))
   }
 
