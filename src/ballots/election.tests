@@ -60,3 +60,14 @@ test "an alphabet can't repeat a letter" {
   expect messages(election_of([], Jurisdiction { names: :alphabet("ABCa") }))
     == ["the alphabet of county has a more than once"]
 }
+
+test "a name or a contest's id that's repeated with a stray space is reported" {
+  mayor = Contest {
+    ..contest("mayor", "city", ""),
+    candidates: [Candidate { name: "Ann Lee" }, Candidate { name: "Ann Lee " }],
+  }
+
+  expect messages(election_of([mayor])) == ["contest mayor lists Ann Lee more than once"]
+  expect messages(election_of([contest("bond", "city", ""), contest("bond ", "city", "")]))
+    == ["more than one contest has the id bond"]
+}
