@@ -7,6 +7,7 @@ import ./geography { Geography }
 import ./name_order { NameOrder }
 import ./problems { Part, Problem }
 import ./rotation { Rotation }
+import ./spelling { as_seen, looks_blank, name_key }
 
 pub data Election {
   divisions: Map<Text, Division> = Map(),
@@ -45,12 +46,13 @@ pub spec fn Election.repeats_no_place(self) -> Bool {
   }
 }
 
-// Everything that the election names is on the map, and nothing in its lists is blank or repeated.
+// Everything that the election names is on the map, and nothing in its lists is blank or repeated,
+// as a person would read it.
 pub spec fn Election.is_well_formed(self, map: Geography) -> Bool {
   (every _, division in @divisions { names_known_districts(division, map) })
     and (every _, jurisdiction in @jurisdictions { jurisdiction.is_well_formed(map) })
     and (every contest in @contests { contest.is_well_formed(map) })
-    and @contests.all_distinct(contest => contest.id)
+    and @contests.all_distinct(contest => as_seen(contest.id))
 }
 
 pub spec fn names_known_districts(division: Division, map: Geography) -> Bool {
@@ -71,10 +73,10 @@ pub spec fn lists_known_places_once(rotation: Rotation, map: Geography) -> Bool 
 
 pub spec fn Contest.is_well_formed(self, map: Geography) -> Bool {
   (every id in @districts { map.districts.has(id) })
-    and not @id.is_blank()
-    and not @title.is_blank()
-    and (every candidate in @candidates { not candidate.name.is_blank() })
-    and @candidates.all_distinct(candidate => candidate.name)
+    and not looks_blank(@id)
+    and not looks_blank(@title)
+    and (every candidate in @candidates { not looks_blank(candidate.name) })
+    and @candidates.all_distinct(candidate => name_key(candidate.name))
 }
 
 // Finds the mistakes that show without working out any splits.

@@ -1,4 +1,5 @@
 // Short ways for tests to write their inputs.
+import random
 import ./election { Candidate, Contest, Election, Jurisdiction }
 import ./geography { Areas }
 
@@ -28,4 +29,35 @@ pub fn contest(id: Str, districts: Str, names: Str) -> Contest {
 // An election whose one jurisdiction, which `contest` names, has these rules.
 pub fn election_of(contests: [Contest], rules: Jurisdiction = Jurisdiction {}) -> Election {
   Election { jurisdictions: Map.of_pairs([("county", rules)]), contests }
+}
+
+// Real spellings that a reader can tell apart, though some only just.
+pub table Spelling | text: Str {
+  ann              | "Ann Lee"
+  anne             | "Anne Lee"
+  joined           | "AnnLee"
+  hyphen           | "Ann-Lee"
+  accent           | "Peña"
+  no_accent        | "Pena"
+  other_script     | "李 安"
+}
+
+// Types the text again, with differences that a reader wouldn't see.
+pub fn retyped(text: Str, edit rng: random.Rng) -> Text {
+  spaces: List<Text> = [" ", " ", "  ", "\t", "\u{a0}", "\u{3000}"]
+  hidden: List<Text> = ["\u{200b}", "\u{feff}", "\u{ad}", "\u{200e}", "\u{2060}", "\u{1a}"]
+  var typed = ""
+  for at, c in " {text} ".char_list() {
+    if rng.below(8) == 0 { typed.add(hidden[rng.below(hidden.size)]) }
+    if c == ' ' {
+      is_edge = at == 0 or at > text.char_count()
+      if not is_edge or rng.below(2) == 0 { typed.add(spaces[rng.below(spaces.size)]) }
+    } else if c == 'ñ' and rng.below(2) == 0 {
+      typed.add("n\u{303}")
+    } else {
+      typed.push_char(c)
+    }
+  }
+
+  typed
 }

@@ -1,6 +1,7 @@
+import random
 import ./coverage { Division }
-import ./election { Contest, Jurisdiction }
-import ./helpers { areas, contest, election_of, words }
+import ./election { Candidate, Contest, Jurisdiction }
+import ./helpers { Spelling, areas, contest, election_of, retyped, words }
 import ./rotation { Rotation }
 
 fn small_map() -> Geography {
@@ -65,4 +66,53 @@ test "a unit's style is found, and a unit with no ballot is told from one that's
   expect plan.style_for("d")?.number == 2
   expect plan.style_for("e") is none
   expect plan.style_for("z") fails UnknownUnit { unit: "z" }
+}
+
+test "names are printed as they were typed, or refused just when a voter would see one twice" (
+  people: (Spelling, Spelling, Spelling?),
+  seed: u64,
+) {
+  listed = [some(people.0), some(people.1), people.2].filter_map(person => person)
+  var rng = random.new(seed), names = List<Text>()
+  for person in listed {
+    typed = retyped(person.text, edit rng)
+    names.push(if rng.below(4) == 0 { typed.upper_ascii() } else { typed })
+  }
+
+  candidates = names.map(name => Candidate { name })
+  election = election_of([Contest { ..contest("mayor", "city", ""), candidates }])
+  if Set.of(listed).size == listed.size {
+    expect generate(election, small_map()).styles[0].ballot[0].candidates == names
+  } else {
+    expect generate(election, small_map()) fails Refused {
+      problems: [:repeated_candidate("mayor", _)],
+    }
+  }
+}
+
+test "two contests are refused just when their ids look the same" (
+  first: Spelling,
+  second: Spelling,
+  seed: u64,
+) {
+  var rng = random.new(seed)
+  ids = [retyped(first.text, edit rng), retyped(second.text, edit rng)]
+  election = election_of(ids.map(id => contest(id, "city", "A")))
+  if first == second {
+    expect generate(election, small_map()) fails Refused { problems: [:repeated_contest(_)] }
+  } else {
+    expect generate(election, small_map()).styles[0].ballot.map(printed => printed.id) == ids
+  }
+}
+
+test "an id, a title or a name in which nothing shows is refused" (seed: u64) {
+  var rng = random.new(seed)
+  nothing = retyped(" ", edit rng)
+  good = contest("mayor", "city", "A")
+  blank = each(
+    Contest { ..good, id: nothing },
+    Contest { ..good, title: nothing },
+    Contest { ..good, candidates: [Candidate { name: nothing }] },
+  )
+  expect generate(election_of([blank]), small_map()) fails Refused { problems: [:blank_text(_)] }
 }
