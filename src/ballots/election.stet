@@ -108,7 +108,8 @@ internal fn Election.problems(self, map: Geography) -> List<Problem> {
     problems += contest.problems(map)
   }
 
-  problems + repeats(@contests.map(contest => contest.id)).map(id => Problem.repeated_contest(id))
+  ids = @contests.map(contest => as_seen(contest.id))
+  problems + repeats(ids).map(id => Problem.repeated_contest(id))
 }
 
 fn division_problems(id: Text, division: Division, map: Geography) -> List<Problem> {
@@ -136,11 +137,15 @@ fn Contest.problems(self, map: Geography) -> List<Problem> {
 
   names = @names()
   var problems = unknown_districts(:contest(@id), @districts.keys(), map)
-  if @id.is_blank() or @title.is_blank() or names.any(name => name.is_blank()) {
+  if looks_blank(@id) or looks_blank(@title) or names.any(name => looks_blank(name)) {
     problems.push(:blank_text(@id))
   }
 
-  problems + repeats(names).map(name => Problem.repeated_candidate(@id, name))
+  keys = names.map(name => name_key(name))
+  problems + repeats(keys).map(key => {
+    first = keys.find(key) else panic("a key that repeats is in the list")
+    Problem.repeated_candidate(@id, names[first])
+  })
 }
 
 fn order_problems(jurisdiction: Text, rotation: Rotation, map: Geography) -> List<Problem> {
