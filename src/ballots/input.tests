@@ -87,3 +87,9 @@ test "a misspelled field is refused" {
     message: "line 2: divisons isn't allowed here. Did you mean divisions?",
   }
 }
+
+test "a hidden character can't make one district into two" {
+  expect read_areas("district,unit\ncity,a\ncity\u{200b},b\n", "district") fails Malformed {
+    message: "line 3: the district looks like the one on line 2, but its spaces, accents or hidden characters differ",
+  }
+}
