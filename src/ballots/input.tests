@@ -1,5 +1,6 @@
+import random
 import ./election { Jurisdiction }
-import ./helpers { areas, contest, election_of, words }
+import ./helpers { Spelling, areas, contest, election_of, retyped, words }
 import ./rotation { Rotation }
 
 test "rows are gathered into areas, and a repeated row changes nothing" {
@@ -92,4 +93,40 @@ test "a hidden character can't make one district into two" {
   expect read_areas("district,unit\ncity,a\ncity\u{200b},b\n", "district") fails Malformed {
     message: "line 3: the district looks like the one on line 2, but its spaces, accents or hidden characters differ",
   }
+}
+
+// An id is written as usual, or typed again by a seed.
+data Cell { spelling: Spelling, seed: u8? }
+
+fn Cell.id(self) -> Text {
+  var rng = random.new(@seed else return @spelling.text)
+  unicode.trim(retyped(@spelling.text, edit rng))
+}
+
+fn Cell.is_mistaken_for(self, other: Cell) -> Bool {
+  @spelling == other.spelling and @id() != other.id()
+}
+
+test "a map is read as it was typed, or refused just when two of a column's ids look the same" (
+  rows: List<(Cell, Cell)>,
+) {
+  var text = "district,unit\n", expected = Areas()
+  for at, (area, unit) in rows {
+    text.add("{area.id()},{unit.id()}\n")
+    if rows[..at].any(row => area.is_mistaken_for(row.0) or unit.is_mistaken_for(row.1)) {
+      expect read_areas(text, "district") fails Malformed { .. }
+      return
+    }
+
+    expected.get_or_insert(area.id(), Set()).add(unit.id())
+    expect read_areas(text, "district") == expected
+  }
+}
+
+test "an id in which nothing shows is blank" (seed: u64) {
+  var rng = random.new(seed)
+  nothing = retyped(" ", edit rng)
+  (row, column) = each(("{nothing},a", "district"), ("city,{nothing}", "unit"))
+  expect read_areas("district,unit\n{row}", "district") fails Malformed(e)
+    and e.message == "line 2: the {column} is blank"
 }
