@@ -7,6 +7,7 @@ import unicode
 import ./election { Election }
 import ./geography { Areas }
 import ./plan { Plan }
+import ./spelling { as_seen }
 
 // The text isn't in the right format. The message says where, and why.
 pub data Malformed { message: Text }
@@ -18,10 +19,10 @@ pub fn read_areas(text: Str, area_column: Str) -> Areas fails Malformed {
   {
     var rows = csv.named_reader(text, ',')
     rows.rename_columns(name => name.trim().lower_ascii())
-    area_at = find_column(rows, area_column)
-    unit_at = find_column(rows, "unit")
+    var area_ids = IdColumn(rows.names, area_column), unit_ids = IdColumn(rows.names, "unit")
     while rows.next() {
-      areas.get_or_insert(id_in(rows, area_at), Set()).add(id_in(rows, unit_at))
+      area = area_ids.read(rows)
+      areas.get_or_insert(area, Set()).add(unit_ids.read(rows))
     }
   } catch csv.ParseError(e) {
     fail Malformed { message: "{e}" }
@@ -30,18 +31,41 @@ pub fn read_areas(text: Str, area_column: Str) -> Areas fails Malformed {
   areas
 }
 
-fn find_column(rows: csv.Reader, name: Str) -> Size {
-  rows.names.find(name) else fail Malformed { message: "the header has no column named {name}" }
+// A column of ids, with those that it has had so far.
+type IdColumn {
+  name: Text,
+  at: Size,
+  ids: Set<Text> = Set(),
+  first_lines: Map<Text, Int> = Map(),  // This is by how an id looks.
 }
 
-// A stray space would make one precinct or district into two, so ids are trimmed.
-fn id_in(rows: csv.Reader, column: Size) -> Str {
-  id = unicode.trim(rows.row[column])
-  if id.is_empty() {
-    fail Malformed { message: "line {rows.line}: the {rows.names[column]} is blank" }
+fn IdColumn.new(header: [Text], name: Str) -> IdColumn {
+  at = header.find(name) else fail Malformed { message: "the header has no column named {name}" }
+  IdColumn { name, at }
+}
+
+// A stray space would make one precinct or district into two, so ids are trimmed. Any other
+// difference that doesn't show is refused, since the other files have to match one spelling.
+fn IdColumn.read(edit self, rows: csv.Reader) -> Text {
+  id = unicode.trim(rows.row[@at])
+  if @ids.has(id) { return id }
+
+  seen = as_seen(id)
+  if seen.is_empty() { fail bad_row(rows, "the {@name} is blank") }
+  if @first_lines.get(seen) is some(line) {
+    fail bad_row(
+      rows,
+      "the {@name} looks like the one on line {line}, but its spaces, accents or hidden characters differ",
+    )
   }
 
+  @ids.add(id)
+  @first_lines[seen] = rows.line
   id
+}
+
+fn bad_row(rows: csv.Reader, reason: Str) -> Malformed {
+  Malformed { message: "line {rows.line}: {reason}" }
 }
 
 // Reads JSON. An unknown field is refused, since a misspelled rule would otherwise be ignored.
