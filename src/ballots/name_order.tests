@@ -48,9 +48,12 @@ test "nothing else in ASCII is dropped from a name" {
     }
 }
 
-test "a part with no letters comes before any other, and still counts" {
-  expect arranged(:alphabetical, "Lee, Al / Lee, / Lee / Abe / , Zed")
-    == ", Zed / Abe / Lee / Lee, / Lee, Al"
+test "a sort name that leaves out a part doesn't go to the top, and a last comma doesn't count" {
+  expect arranged(:alphabetical, "Abe / , Zed")
+    == "contest x can't sort , Zed, whose sort_name is missing or has an empty part"
+  expect arranged(:alphabetical, "Lee, Al / Lee, / Abe") == "Abe / Lee, / Lee, Al"
+  expect arranged(:alphabetical, "Lee, / Lee")
+    == "contest x can't sort Lee, and Lee, since their sort names tie"
 }
 
 test "a tie is refused" {
