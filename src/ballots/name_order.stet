@@ -160,6 +160,11 @@ fn NameOrder.sort_key(self, contest: Contest, candidate: Candidate, alphabet: [C
 
 // Returns the letters of each part of a sort name between commas, or none if it has no letters.
 fn sort_parts(candidate: Candidate) -> List<List<Char>>? {
+  // An empty part would come before every letter, and so win a place that no name earned.
+  claim if result is some(parts) {
+    not parts.is_empty() and every part in parts { not part.is_empty() }
+  }
+
   sort_name = try candidate.sort_name
   if letters_of(sort_name).is_empty() { return none }
   sort_name.split(',').map(part => letters_of(part))

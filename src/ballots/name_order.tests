@@ -139,3 +139,30 @@ test "names are sorted as they're spelled, in any alphabet, or refused just when
     expect order.arrange(race) fails Refused { problems: [:tied_names("x", _, _)] }
   }
 }
+
+test "a stray comma either changes nothing, or is refused" (
+  spelling: Spelling,
+  rival: Spelling,
+  position: u8,
+  seed: u64,
+) {
+  var rng = random.new(seed)
+  letters = a_to_z.char_list()
+  written = write_name(spelling, letters, edit rng)
+  other = Candidate { name: "other", sort_name: write_name(rival, letters, edit rng) }
+  var parts = written.split(',').map(part => "{part}")
+  at = Int(position) % (parts.size + 1)
+  parts.insert(at, each("", " ", " ."))
+  candidates = [Candidate { name: "one", sort_name: parts.join(",") }, other]
+  race = Contest { ..contest("x", "city", ""), candidates }
+  if at < spelling.size {
+    expect NameOrder.alphabetical.arrange(race) fails Refused {
+      problems: [:no_sort_name("x", "one")],
+    }
+  } else if spelling == rival {
+    expect NameOrder.alphabetical.arrange(race) fails Refused { problems: [:tied_names("x", _, _)] }
+  } else {
+    expect (NameOrder.alphabetical.arrange(race)[0] == "one")
+      == (model_key(spelling) < model_key(rival))
+  }
+}
