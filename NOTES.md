@@ -4,7 +4,6 @@
 - **Does a precinct that doesn't vote on a contest use up a turn of its rotation?** By default it doesn't, since a contest in every second precinct could then always start with the same name. A jurisdiction whose law says otherwise can choose `"count": "all"`.
 - **May a district reach past the precincts, or past the area that it helps to divide?** We report both, as we do gaps and overlaps. The first would leave voters with no ballot, and the second would give a city's contest to voters outside it. So a county has to trim statewide districts to its own map.
 - **Who orders the contests?** The election does, in one list for all ballots. A jurisdiction's rules only order candidates.
-- **Should a sort name with an empty part be refused?** Today the empty part comes before any other. So `", Zed"`, with its surname left out, starts at the top, and `"Lee,"` follows `"Lee"` and doesn't tie with it.
 
 ## Rules that must always hold
 1. Every voter is in exactly one split, with those of their precinct who share all the same districts.
@@ -25,6 +24,6 @@
 - A CSV header's case, other columns and repeated rows are ignored. JSON can't have an unknown field, or repeat a district in a list.
 - A contest is refused if it would be on no ballot, repeats an id or a name, or has a blank id, title or name. That goes by what a reader sees, so extra spaces, hidden characters and how an accent was typed don't count, and nor does a name's case. What's accepted is printed as it was typed.
 - Each split that votes on a rotating contest has to be at exactly one place in the order, even if the contest has no names to rotate. An order can't repeat a place, or name one that isn't on the map.
-- Sort names are compared part by part, at their commas, ignoring case, spaces, periods, hyphens and apostrophes. A missing sort name, a tie or a letter that's outside the alphabet, such as an accented one, is refused. An alphabet can't repeat a letter.
+- Sort names are compared part by part, at their commas, ignoring case, spaces, periods, plain hyphens, the apostrophes ' and ’, and commas at the end. A missing sort name, an empty part (as in `", Zed"`), a tie or a letter that's outside the alphabet, such as an accented one, is refused. An alphabet can't repeat a letter.
 - Problems come in two rounds. Those with the map, the divisions and the election's own lists come first, and then those with laying out each contest.
 - The text report and the messages show a control character as U+FFFD. CSV and JSON are for programs, so they have ids as they are, with no marks against a spreadsheet's formulas.

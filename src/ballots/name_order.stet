@@ -158,7 +158,8 @@ fn NameOrder.sort_key(self, contest: Contest, candidate: Candidate, alphabet: [C
   }))
 }
 
-// Returns the letters of each part of a sort name between commas, or none if it has no letters.
+// Returns the letters of each part of a sort name between commas, or none if one is left out.
+// Commas at the end are dropped, since "Cher," can only mean Cher.
 fn sort_parts(candidate: Candidate) -> List<List<Char>>? {
   // An empty part would come before every letter, and so win a place that no name earned.
   claim if result is some(parts) {
@@ -166,8 +167,11 @@ fn sort_parts(candidate: Candidate) -> List<List<Char>>? {
   }
 
   sort_name = try candidate.sort_name
-  if letters_of(sort_name).is_empty() { return none }
-  sort_name.split(',').map(part => letters_of(part))
+  var parts = sort_name.split(',').map(part => letters_of(part))
+  last = try parts.find_last_where(part => not part.is_empty())
+  parts.truncate(last + 1)
+  if parts.any(part => part.is_empty()) { return none }
+  parts
 }
 
 // Drops case, spaces and the punctuation of names, so that O'Neil sorts as ONEIL does.

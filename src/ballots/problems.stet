@@ -51,7 +51,8 @@ pub Problem is Shown {
       :on_no_ballot(contest) => "contest {contest} would be on no ballot"
       :unknown_jurisdiction(contest, jurisdiction) =>
         "contest {contest} names jurisdiction {jurisdiction}, which isn't defined"
-      :no_sort_name(contest, name) => "contest {contest} can't sort {name}, who has no sort_name"
+      :no_sort_name(contest, name) =>
+        "contest {contest} can't sort {name}, whose sort_name is missing or has an empty part"
       :not_in_alphabet(contest, name, letter) =>
         "contest {contest} can't sort {name}, since its jurisdiction's alphabet has no {letter}"
       :tied_names(contest, first, second) =>
