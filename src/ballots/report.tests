@@ -145,3 +145,25 @@ test "the text lists each split and contest under its style's own number" (sketc
   lines += sketch.without_ballot.map(split => split.line())
   expect as_text(sketch.build().0) == "{lines.join("\n")}\n"
 }
+
+fn text_for(candidates: [Text]) -> Text {
+  ballot: List<BallotContest> = [BallotContest { id: "p", title: "President", candidates }]
+  as_text(Plan {
+    styles: [Style { number: 1, ballot, splits: [] }],
+    without_ballot: [],
+    next_number: 2,
+  })
+}
+
+test "running mates don't pass for rivals" {
+  expect text_for(["Lee / Diaz", "Park / Rao", "Stone"]) == """
+    1 style for 0 splits
+
+    Style 1
+      President [p]:
+        Lee / Diaz
+        Park / Rao
+        Stone
+
+    """
+}
