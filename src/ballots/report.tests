@@ -167,3 +167,26 @@ test "running mates don't pass for rivals" {
 
     """
 }
+
+// Joins each word to the name before it, by the mark, or else starts a new name.
+fn grouped(words: [(Word, Bool)], mark: Str) -> List<Text> {
+  var names = List<Text>()
+  for at, (word, is_joined) in words {
+    if at > 0 and is_joined {
+      names[names.size - 1].add("{mark}{word.text}")
+    } else {
+      names.push(word.text)
+    }
+  }
+
+  names
+}
+
+test "the text shows where each candidate ends, whatever joins the words of a name" (
+  words: Few<(Word, Bool, Bool)>,
+) {
+  mark = each(" / ", "/", " ", ", ", "; ", " | ", " & ", "\n    ")
+  names = grouped(words.map(word => (word.0, word.1)), mark)
+  others = grouped(words.map(word => (word.0, word.2)), mark)
+  expect (text_for(names) == text_for(others)) == (names == others)
+}
