@@ -26,4 +26,5 @@
 - Each split that votes on a rotating contest has to be at exactly one place in the order, even if the contest has no names to rotate. An order can't repeat a place, or name one that isn't on the map.
 - Sort names are compared part by part, at their commas, ignoring case, spaces, periods, plain hyphens, the apostrophes ' and ’, and commas at the end. A missing sort name, an empty part (as in `", Zed"`), a tie or a letter that's outside the alphabet, such as an accented one, is refused. An alphabet can't repeat a letter.
 - Problems come in two rounds. Those with the map, the divisions and the election's own lists come first, and then those with laying out each contest.
+- If a candidate's name has a slash, as a ticket's may, the text report gives each of that contest's names its own line.
 - The text report and the messages show a control character as U+FFFD. CSV and JSON are for programs, so they have ids as they are, with no marks against a spreadsheet's formulas.

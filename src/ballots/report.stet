@@ -15,7 +15,7 @@ pub fn as_text(plan: Plan) -> Text {
   for style in plan.styles {
     text.add("\nStyle {style.number}\n")
     for split in style.splits { add_line(edit text, describe_split(split)) }
-    for contest in style.ballot { add_line(edit text, describe_contest(contest)) }
+    for contest in style.ballot { add_contest(edit text, contest) }
   }
 
   if not plan.without_ballot.is_empty() { text.add("\nNo ballot\n") }
@@ -78,11 +78,15 @@ fn describe_split(split: Split) -> Text {
   "Split {split.id()} ({split.units.size.with_noun("unit", "units")} in {districts})"
 }
 
-fn describe_contest(contest: BallotContest) -> Text {
+fn add_contest(edit text: Text, contest: BallotContest) {
   heading = "{contest.title} [{contest.id}]"
   if contest.candidates.is_empty() {
-    heading
+    add_line(edit text, heading)
+  } else if contest.candidates.any(name => name.has('/')) {
+    // On one line, running mates such as "Lee / Diaz" would look like rivals.
+    add_line(edit text, "{heading}:")
+    for name in contest.candidates { add_line(edit text, "  {name}") }
   } else {
-    "{heading}: {contest.candidates.join(" / ")}"
+    add_line(edit text, "{heading}: {contest.candidates.join(" / ")}")
   }
 }
