@@ -130,3 +130,9 @@ test "an id in which nothing shows is blank" (seed: u64) {
   expect read_areas("district,unit\n{row}", "district") fails Malformed(e)
     and e.message == "line 2: the {column} is blank"
 }
+
+test "a second header isn't read as a row of the map" {
+  expect read_areas("precinct,unit\nP1,a\nunit,precinct\nb,P2\n", "precinct") fails Malformed {
+    message: "line 3: this is another header, and a file can have only one",
+  }
+}
