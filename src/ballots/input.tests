@@ -136,3 +136,33 @@ test "a second header isn't read as a row of the map" {
     message: "line 3: this is another header, and a file can have only one",
   }
 }
+
+// How a program exported a map's one row. The seed shuffles the columns.
+data Export { has_mark: Bool, has_capitals: Bool, notes: List<Note>, seed: u8 }
+
+// Columns that say nothing of the map, though their cells may look like a header's.
+table Note | header: Str | cell: Str {
+  people   | "people"    | "12"
+  kind     | "kind"      | "precinct"
+  level    | "level"     | "unit"
+  unnamed  | ""          | ""
+}
+
+fn Export.text(self, precinct: Str, unit: Str) -> Text {
+  var columns: List<(Text, Text)> = [("precinct", precinct), ("unit", unit)]
+  for note in Set.of(@notes) { columns.push((note.header, note.cell)) }
+  var rng = random.new(@seed)
+  rng.shuffle(edit columns)
+  header = columns.map(column => column.0).join(", ")
+  row = columns.map(column => column.1).join(",")
+  "{if @has_mark { "\u{feff}" } else { "" }}{if @has_capitals { header.upper_ascii() } else { header }}\n{row}\n"
+}
+
+test "any export is read, but not two with the same columns that are joined end to end" (
+  first: Export,
+  second: Export,
+) {
+  expect read_areas(first.text("P1", "a"), "precinct") == areas("P1: a")
+  joined = first.text("P1", "a") + Export { ..second, notes: first.notes }.text("P2", "b")
+  expect read_areas(joined, "precinct") fails Malformed(e) and e.message.starts_with("line 3: ")
+}
