@@ -21,7 +21,8 @@
 - A ballot is its contests' ids, titles and names, in order. So a corrected spelling takes a new number, and so does a ballot that comes back after a run without it.
 - Precincts and districts are sorted as people count, with P2 before P10. Ids are otherwise compared exactly, including case and leading zeros.
 - CSV ids are trimmed, and can't be blank. Two in one column can't differ only in their spaces, hidden characters or how an accent was typed.
-- A CSV header's case, other columns and repeated rows are ignored. JSON can't have an unknown field, or repeat a district in a list.
+- A CSV header's case, other columns and repeated rows are ignored, but a row that repeats the header's names is refused.
+- JSON can't have an unknown field, or repeat a district in a list.
 - A contest is refused if it would be on no ballot, repeats an id or a name, or has a blank id, title or name. That goes by what a reader sees, so extra spaces, hidden characters and how an accent was typed don't count, and nor does a name's case. What's accepted is printed as it was typed.
 - Each split that votes on a rotating contest has to be at exactly one place in the order, even if the contest has no names to rotate. An order can't repeat a place, or name one that isn't on the map.
 - Sort names are compared part by part, at their commas, ignoring case, spaces, periods, plain hyphens, the apostrophes ' and ’, and commas at the end. A missing sort name, an empty part (as in `", Zed"`), a tie or a letter that's outside the alphabet, such as an accented one, is refused. An alphabet can't repeat a letter.

@@ -21,6 +21,10 @@ pub fn read_areas(text: Str, area_column: Str) -> Areas fails Malformed {
     rows.rename_columns(name => name.trim().lower_ascii())
     var area_ids = IdColumn(rows.names, area_column), unit_ids = IdColumn(rows.names, "unit")
     while rows.next() {
+      if is_header(rows.row, rows.names) {
+        fail bad_row(rows, "this is another header, and a file can have only one")
+      }
+
       area = area_ids.read(rows)
       areas.get_or_insert(area, Set()).add(unit_ids.read(rows))
     }
@@ -29,6 +33,12 @@ pub fn read_areas(text: Str, area_column: Str) -> Areas fails Malformed {
   }
 
   areas
+}
+
+// Files that were joined end to end have a header in the middle, perhaps with a byte-order mark, or
+// with its columns in another order.
+fn is_header(row: [Text], names: [Text]) -> Bool {
+  row.all(cell => names.any(name => cell.trim_prefix("\u{feff}").trim().equals_no_case_ascii(name)))
 }
 
 // A column of ids, with those that it has had so far.
