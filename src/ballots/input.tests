@@ -166,3 +166,7 @@ test "any export is read, but not two with the same columns that are joined end 
   joined = first.text("P1", "a") + Export { ..second, notes: first.notes }.text("P2", "b")
   expect read_areas(joined, "precinct") fails Malformed(e) and e.message.starts_with("line 3: ")
 }
+
+test "other columns may share a name" {
+  expect read_areas("district,NAME,unit,Name\ncity,Oak,a,Block 1\n", "district") == areas("city: a")
+}
