@@ -150,7 +150,7 @@ table Note | header: Str | cell: Str {
 
 fn Export.text(self, precinct: Str, unit: Str) -> Text {
   var columns: List<(Text, Text)> = [("precinct", precinct), ("unit", unit)]
-  for note in Set.of(@notes) { columns.push((note.header, note.cell)) }
+  for note in @notes { columns.push((note.header, note.cell)) }
   var rng = random.new(@seed)
   rng.shuffle(edit columns)
   header = columns.map(column => column.0).join(", ")
@@ -169,4 +169,19 @@ test "any export is read, but not two with the same columns that are joined end 
 
 test "other columns may share a name" {
   expect read_areas("district,NAME,unit,Name\ncity,Oak,a,Block 1\n", "district") == areas("city: a")
+}
+
+test "a column that's needed can't be there twice" (file: Export) {
+  name = each("precinct", "unit")
+  lines = file.text("P1", "a").lines()
+  expect read_areas("{lines[0]},{name}\n{lines[1]},b", "precinct") fails Malformed(e)
+    and e.message == "the header has more than one column named {name}"
+}
+
+test "a row with a cell too many or too few is refused" (file: Export) {
+  lines = file.text("P1", "a").lines()
+  expect read_areas(
+    each("{lines[0]},more\n{lines[1]}", "{lines[0]}\n{lines[1]},more"),
+    "precinct",
+  ) fails Malformed { message: "a row has a different number of cells than the header, on line 2" }
 }
