@@ -17,11 +17,21 @@ pub data Malformed { message: Text }
 pub fn read_areas(text: Str, area_column: Str) -> Areas fails Malformed {
   var areas = Areas()
   {
-    var rows = csv.named_reader(text, ',')
-    rows.rename_columns(name => name.trim().lower_ascii())
-    var area_ids = IdColumn(rows.names, area_column), unit_ids = IdColumn(rows.names, "unit")
+    // `csv.named_reader` would refuse a name that repeats among the columns that we ignore.
+    var rows = csv.reader(text, ',')
+    header: List<Text> = if rows.next() {
+      rows.row.map(name => name.trim().lower_ascii())
+    } else {
+      []
+    }
+
+    var area_ids = IdColumn(header, area_column), unit_ids = IdColumn(header, "unit")
     while rows.next() {
-      if is_header(rows.row, rows.names) {
+      if rows.row.size != header.size {
+        fail csv.ParseError { line: rows.line, kind: :wrong_cell_count }
+      }
+
+      if is_header(rows.row, header) {
         fail bad_row(rows, "this is another header, and a file can have only one")
       }
 
@@ -51,6 +61,10 @@ type IdColumn {
 
 fn IdColumn.new(header: [Text], name: Str) -> IdColumn {
   at = header.find(name) else fail Malformed { message: "the header has no column named {name}" }
+  if header[at + 1..].has(name) {
+    fail Malformed { message: "the header has more than one column named {name}" }
+  }
+
   IdColumn { name, at }
 }
 
