@@ -1,6 +1,10 @@
 # Notes
 
 ## Open questions about the spec
+- **Should every district have to be in a division, or be marked as standing alone?** Today one that's in none isn't checked. If its row is lost from a file that was cut short, or says `City` for `city`, those voters lose its contests and the run succeeds. Requiring that would catch most such slips, but would refuse elections that work today.
+- **Should the command keep its own record of the numbers that it has issued?** Today it trusts `--previous`. Two runs from the same older file can each give style 6 to a different ballot, with no warning. A record would stop that, but the command would have to write files.
+- **Are Turkish alphabets, or ones with ß, needed?** Case is dropped by Unicode's default rules. So an alphabet with both I and İ, or with both S and ß, is refused for a repeated letter. A Turkish one in lower case is accepted, but sorts a capital I as i and not as ı, so its sort names have to be in lower case too. The alternative is for each jurisdiction to name its language.
+- **Can two candidates in one contest have names that differ only in case?** We refuse them, as we do the same name twice, since that's far more likely to be one person entered twice. Staff have to print something that tells them apart.
 - **Does a precinct that doesn't vote on a contest use up a turn of its rotation?** By default it doesn't, since a contest in every second precinct could then always start with the same name. A jurisdiction whose law says otherwise can choose `"count": "all"`.
 - **May a district reach past the precincts, or past the area that it helps to divide?** We report both, as we do gaps and overlaps. The first would leave voters with no ballot, and the second would give a city's contest to voters outside it. So a county has to trim statewide districts to its own map.
 - **Who orders the contests?** The election does, in one list for all ballots. A jurisdiction's rules only order candidates.

@@ -28,7 +28,7 @@ The election is JSON, as in [example/election.json](example/election.json):
 |-|-|
 | `contests` | A list, in ballot order. Each has an `id`, a `title`, a `jurisdiction`, the `districts` that vote on it, and `candidates`, which a ballot question leaves out. A candidate has a `name`, and a `sort_name` such as `"Lee, Ann"` if names are sorted. |
 | `jurisdictions` | Each jurisdiction's `names` and `rotation`, by its id. |
-| `divisions` | Districts that should cover an area exactly once, as in `"wards": {"area": "city", "districts": ["ward-1", "ward-2"]}`. With no `area`, they divide the whole map. **Districts are only checked against each other if you list them here,** or rotate by them. |
+| `divisions` | Districts that should cover an area exactly once, as in `"wards": {"area": "city", "districts": ["ward-1", "ward-2"]}`. With no `area`, they divide the whole map. **Districts are only checked against each other if you list them here.** Without that, a row that's missing or misspelled just takes contests from its voters. A rotation's districts are checked too, but only where someone votes on its contests. |
 
 A jurisdiction first puts the names in a starting order:
 
@@ -53,7 +53,7 @@ Styles are numbered from 1 in precinct order, however the rows are sorted. Once 
     out/ballot-styles example/election.json example/precincts.csv example/districts.csv --format json > first.json
     out/ballot-styles example/election.json example/precincts.csv example/districts.csv --format json --previous first.json > second.json
 
-An unchanged ballot keeps its number, and a new or changed one gets a number that was never used. Always pass the latest run, and write to a new file, since the shell empties the output before the command starts.
+An unchanged ballot keeps its number, and a new or changed one gets a number that was never used. Always pass the latest run, since an older one would give its next numbers out again. And write to a new file, since the shell empties the output before the command starts.
 
 ## The library
 Copy src/ballots/ into your project, and add the line `folder src/ballots restricted` to your package.stet. It uses no files, clock or network. [example/demo.stet](example/demo.stet) is a whole program that builds an election and looks up a voter's ballot.
@@ -71,7 +71,7 @@ Copy src/ballots/ into your project, and add the line `folder src/ballots restri
 **Proved,** for every plan that `generate` returns (see plan.stet and proved.stet):
 - Every unit of a precinct is listed exactly once, in a split of that precinct which has just that unit's districts. Two units share a split just when they share a precinct and all their districts, and no split is empty.
 - A split's ballot has each contest for its districts once, in the election's order, and no others.
-- A contest's names start as listed, or sorted with no ties by A to Z or by the drawn alphabet, as its own jurisdiction's rule says. Reading the letters from a sort name or a drawn alphabet is only tested. That's the cutting at commas, and the dropping of case, spaces and punctuation.
+- A contest's names start as listed, or sorted with no ties by A to Z or by the drawn alphabet, as its own jurisdiction's rule says. Reading the letters from a sort name or a drawn alphabet is only tested. That's the cutting at commas, and the dropping of case, spaces and punctuation. But it's proved that no name is sorted by an empty part.
 - The names are then rotated by that rule, and none is lost or repeated. No order repeats a place, and each split that votes on a rotating contest is at exactly one. So only one ballot is right for a split.
 - No two styles have the same ballot or the same number. A style has at least one contest and one split, and its splits all have its ballot.
 - No unit is in two precincts, and every unit of a district is in one. Each unit of a divided area is in exactly one of the division's districts, and no unit outside it is in any.
@@ -79,7 +79,7 @@ Copy src/ballots/ into your project, and add the line `folder src/ballots restri
 
 **Proved of refusals:** `generate` refuses just those elections that aren't sound, unless the previous plan's `next_number` is so near 2^63 that the numbers could run out. `is_sound`, in plan.stet, says what's sound:
 - The precincts and the divisions have no gap or overlap, and each district, precinct and jurisdiction that's named exists.
-- No contest's id, title or candidate's name is blank. Nothing repeats among the contests' ids, a contest's names, an alphabet or an order.
+- No contest's id, title or candidate's name is blank. Nothing repeats among the contests' ids, a contest's names, an alphabet or an order. Which ids and names look blank, or look the same, is only tested.
 - Someone votes on each contest, its names can be sorted if they have to be, and its rotation has one place for each of its splits.
 
 **Proved of the output,** for any plan (see report.stet):
@@ -91,7 +91,8 @@ The proofs assume the claims of Stet's own libraries, and say nothing of a run t
 
 **Only tested:**
 - Against a slow model, on generated elections with drawn alphabets and shuffled orders: the order of the map's rows changes nothing, new styles are numbered in precinct order, and the CSV leads each unit to its ballot after numbers have been retired.
-- On generated names: the letters that are read from sort names and alphabets.
+- On generated names: the letters that are read from sort names and alphabets, which names and ids look the same, and that the text report shows where each name ends.
+- On generated map files: ids that look the same, a second header, and other columns. The first is checked as a file is read, so a map that you build in code has its ids compared exactly.
 - On generated plans, with gaps in their numbers and ids that need quotes: the text report agrees with the CSV, the JSON and `style_for`, and the JSON reads back.
-- By examples: which problems a refusal lists and how they're worded, the order of precincts and districts, reading the files, and the command.
-- At size: test/large.py checks every ballot of a county with 90,000 units and 10,000 styles, for which a run takes about a second. A state with 520,000 units and 57,000 styles took 8 seconds, and up to 2.7 GB.
+- By examples: which problems a refusal lists and how they're worded, the order of precincts and districts, that styles are listed by number, how a precinct's splits are numbered, the rest of reading the files, and the command.
+- At size: test/large.py checks every ballot of a county with 90,000 units and 10,000 styles, for which a run takes one or two seconds. A state with 520,000 units and 57,000 styles took 8 to 14 seconds, and up to 2.7 GB. Each rotating contest walks its jurisdiction's whole order. So with a contest for each precinct and `"count": "all"`, 5,000 precincts took under a second, but 20,000 took 18 seconds.
