@@ -2,12 +2,6 @@
 
 ## Open questions about the spec
 - **Should every district have to be in a division, or be marked as standing alone?** Today one that's in none isn't checked. If its row is lost from a file that was cut short, or says `City` for `city`, those voters lose its contests and the run succeeds. Requiring that would catch most such slips, but would refuse elections that work today.
-- **Should the command keep its own record of the numbers that it has issued?** Today it trusts `--previous`. Two runs from the same older file can each give style 6 to a different ballot, with no warning. A record would stop that, but the command would have to write files.
-- **Are Turkish alphabets, or ones with ß, needed?** Case is dropped by Unicode's default rules. So an alphabet with both I and İ, or with both S and ß, is refused for a repeated letter. A Turkish one in lower case is accepted, but sorts a capital I as i and not as ı, so its sort names have to be in lower case too. The alternative is for each jurisdiction to name its language.
-- **Can two candidates in one contest have names that differ only in case?** We refuse them, as we do the same name twice, since that's far more likely to be one person entered twice. Staff have to print something that tells them apart.
-- **Does a precinct that doesn't vote on a contest use up a turn of its rotation?** By default it doesn't, since a contest in every second precinct could then always start with the same name. A jurisdiction whose law says otherwise can choose `"count": "all"`.
-- **May a district reach past the precincts, or past the area that it helps to divide?** We report both, as we do gaps and overlaps. The first would leave voters with no ballot, and the second would give a city's contest to voters outside it. So a county has to trim statewide districts to its own map.
-- **Who orders the contests?** The election does, in one list for all ballots. A jurisdiction's rules only order candidates.
 
 ## Rules that must always hold
 1. Every voter is in exactly one split, with those of their precinct who share all the same districts.
@@ -20,6 +14,9 @@
 8. The text, the CSV, the JSON and `style_for` all give a voter the same style.
 
 ## Other rules that a user would notice
+- A district can't reach past the precincts, or past the area that it helps to divide. So a county has to trim statewide districts to its own map.
+- The election orders the contests, in one list for all ballots. A jurisdiction's rules only order candidates.
+- By default, a precinct that doesn't vote on a contest uses no turn of its rotation. Otherwise a contest in every second precinct could always start with the same name.
 - A split with no contests gets no style. It's listed under "No ballot", and its CSV rows have an empty style.
 - Every district breaks a precinct, even one with no contest. Split numbers, as in P2.3, follow the splits' first units by byte order, and `--previous` doesn't keep them.
 - A ballot is its contests' ids, titles and names, in order. So a corrected spelling takes a new number, and so does a ballot that comes back after a run without it.
@@ -27,7 +24,7 @@
 - CSV ids are trimmed, and can't be blank. Two in one column can't differ only in their spaces, hidden characters or how an accent was typed.
 - A CSV header's case, other columns and repeated rows are ignored, but a row that repeats the header's names is refused.
 - JSON can't have an unknown field, or repeat a district in a list.
-- A contest is refused if it would be on no ballot, repeats an id or a name, or has a blank id, title or name. That goes by what a reader sees, so extra spaces, hidden characters and how an accent was typed don't count, and nor does a name's case. What's accepted is printed as it was typed.
+- A contest is refused if it would be on no ballot, repeats an id or a name, or has a blank id, title or name. That goes by what a reader sees, so extra spaces, hidden characters and how an accent was typed don't count, and nor does a name's case: two names in one contest that differ only in case are refused. What's accepted is printed as it was typed.
 - Each split that votes on a rotating contest has to be at exactly one place in the order, even if the contest has no names to rotate. An order can't repeat a place, or name one that isn't on the map.
 - Sort names are compared part by part, at their commas, ignoring case, spaces, periods, plain hyphens, the apostrophes ' and ’, and commas at the end. A missing sort name, an empty part (as in `", Zed"`), a tie or a letter that's outside the alphabet, such as an accented one, is refused. An alphabet can't repeat a letter.
 - Problems come in two rounds. Those with the map, the divisions and the election's own lists come first, and then those with laying out each contest.

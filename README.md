@@ -38,7 +38,9 @@ A jurisdiction first puts the names in a starting order:
 | `"alphabetical"` | By `sort_name`, A to Z |
 | `{"alphabet": "RWQOJMVAHBSGZXNTCIEKUPDYFL"}` | By `sort_name`, in an alphabet that was drawn by lot |
 
-Then it rotates them. The first place in `order` has the starting order, and at each later one the top name moves to the bottom.
+Case is dropped from sort names and alphabets by Unicode's default rules, whatever the language, so I counts as i, and ß as ss. **Turkish alphabets, and ones with ß, aren't supported.** An alphabet with ß, or with both I and İ, is refused for a repeated letter. A Turkish one in lower case is accepted, but sorts a capital I as i and not as ı.
+
+Then it rotates the names. The first place in `order` has the starting order, and at each later one the top name moves to the bottom.
 
 | `rotation` | Names advance |
 |-|-|
@@ -53,7 +55,7 @@ Styles are numbered from 1 in precinct order, however the rows are sorted. Once 
     out/ballot-styles example/election.json example/precincts.csv example/districts.csv --format json > first.json
     out/ballot-styles example/election.json example/precincts.csv example/districts.csv --format json --previous first.json > second.json
 
-An unchanged ballot keeps its number, and a new or changed one gets a number that was never used. Always pass the latest run, since an older one would give its next numbers out again. And write to a new file, since the shell empties the output before the command starts.
+An unchanged ballot keeps its number, and a new or changed one gets a number that was never used. The command keeps no record of its own, and trusts `--previous`. So always pass the latest run, since an older one would give its next numbers out again. And write to a new file, since the shell empties the output before the command starts.
 
 ## The library
 Copy src/ballots/ into your project, and add the line `folder src/ballots restricted` to your package.stet. It uses no files, clock or network. [example/demo.stet](example/demo.stet) is a whole program that builds an election and looks up a voter's ballot.
