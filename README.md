@@ -29,6 +29,7 @@ The election is JSON, as in [example/election.json](example/election.json):
 | `contests` | A list, in ballot order. Each has an `id`, a `title`, a `jurisdiction`, the `districts` that vote on it, and `candidates`, which a ballot question leaves out. A candidate has a `name`, and a `sort_name` such as `"Lee, Ann"` if names are sorted. |
 | `jurisdictions` | Each jurisdiction's `names` and `rotation`, by its id. |
 | `divisions` | Districts that should cover an area exactly once, as in `"wards": {"area": "city", "districts": ["ward-1", "ward-2"]}`. With no `area`, they divide the whole map. **Districts are only checked against each other if you list them here.** Without that, a row that's missing or misspelled just takes contests from its voters. A rotation's districts are checked too, but only where someone votes on its contests. |
+| `other_districts` | An optional list of districts with nothing on the ballot this time. It may also hold ones that are named elsewhere, so you can keep one list from election to election. Each has to be on the map. Listing a district changes no split, ballot or number, and it still breaks precincts. |
 
 A jurisdiction first puts the names in a starting order:
 

@@ -148,6 +148,64 @@ test "every gap and overlap is reported, and no style is printed" with scenarios
   })
 }
 
+const sheriff: Str = `{"id": "sheriff", "title": "Sheriff", "jurisdiction": "county", "districts": ["county"], "candidates": [{"name": "Ann Lee"}, {"name": "Bo Diaz"}]}`
+
+const bond: Str =
+  `{"id": "bond", "title": "School Bond", "jurisdiction": "county", "districts": ["school"]}`
+
+// A county of four units, whose districts file ends with `rows`.
+fn write_county_map(rows: Str) {
+  write_file("p", "precinct,unit\nP1,101\nP1,102\nP2,201\nP2,202\n")
+  write_file("d", "district,unit\ncounty,101\ncounty,102\ncounty,201\ncounty,202\n{rows}")
+}
+
+// The county elects a sheriff, and the district `school` votes on a bond. `fields` come first.
+fn write_county_election(fields: Str = "", rules: Str = "\{}") {
+  write_file(
+    "e",
+    "\{{fields} \"jurisdictions\": \{\"county\": {rules}}, \"contests\": [{sheriff}, {bond}]}",
+  )
+}
+
+fn refusal(problem: Str) -> CommandResult {
+  CommandResult {
+    exit_code: 1,
+    stderr: "ballot-styles: {problem}\nballot-styles: found 1 problem, so no styles were issued\n",
+  }
+}
+
+test "one of other_districts still breaks precincts, and may have a contest" with scenarios {
+  with_example(() => {
+    write_county_map("school,201\nschool,202\nfire,102\n")
+    write_county_election(`"other_districts": ["fire", "school"],`)
+    expect run_command("e p d") == CommandResult {
+      stdout: """
+        2 styles for 3 splits
+
+        Style 1
+          Split P1.1 (1 unit in county)
+          Split P1.2 (1 unit in county, fire)
+          Sheriff [sheriff]: Ann Lee / Bo Diaz
+
+        Style 2
+          Split P2.1 (2 units in county, school)
+          Sheriff [sheriff]: Ann Lee / Bo Diaz
+          School Bond [bond]
+
+        """,
+    }
+  })
+}
+
+test "each of other_districts has to be on the map" with scenarios {
+  with_example(() => {
+    write_county_map("school,201\nschool,202\n")
+    write_county_election(`"other_districts": ["water"],`)
+    expect run_command("e p d")
+      == refusal("other_districts names district water, which isn't on the map")
+  })
+}
+
 test "a file that can't be read is named" with scenarios {
   with_example(() => {
     expect run_command("e p x")

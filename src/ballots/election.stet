@@ -12,7 +12,8 @@ import ./spelling { as_seen, looks_blank, name_key }
 pub data Election {
   divisions: Map<Text, Division> = Map(),
   jurisdictions: Map<Text, Jurisdiction>,
-  contests: List<Contest>,  // Every ballot has its contests in this order.
+  contests: List<Contest>,             // Every ballot has its contests in this order.
+  other_districts: Set<Text> = Set(),  // These may have nothing on the ballot this time.
 }
 
 pub Election is Json
@@ -53,6 +54,7 @@ pub spec fn Election.is_well_formed(self, map: Geography) -> Bool {
     and (every _, jurisdiction in @jurisdictions { jurisdiction.is_well_formed(map) })
     and (every contest in @contests { contest.is_well_formed(map) })
     and @contests.all_distinct(contest => as_seen(contest.id))
+    and every id in @other_districts { map.districts.has(id) }
 }
 
 pub spec fn names_known_districts(division: Division, map: Geography) -> Bool {
@@ -109,7 +111,8 @@ internal fn Election.problems(self, map: Geography) -> List<Problem> {
   }
 
   ids = @contests.map(contest => as_seen(contest.id))
-  problems + repeats(ids).map(id => Problem.repeated_contest(id))
+  problems += repeats(ids).map(id => Problem.repeated_contest(id))
+  problems + unknown_districts(:other_districts, @other_districts.keys(), map)
 }
 
 fn division_problems(id: Text, division: Division, map: Geography) -> List<Problem> {

@@ -18,11 +18,13 @@ test "a misspelled district is reported wherever it's named" {
   expect messages(Election {
     ..election_of([contest("mayor", "city twon", "A")]),
     divisions: Map.of_pairs([("wards", division)]),
+    other_districts: Set.of(words("north lake")),
   })
     == [
       "division wards names district soth, which isn't on the map",
       "division wards names district cty, which isn't on the map",
       "contest mayor names district twon, which isn't on the map",
+      "other_districts names district lake, which isn't on the map",
     ]
 }
 

@@ -72,6 +72,19 @@ test "a district can't be listed twice" {
   ) fails Malformed { .. }
 }
 
+test "other_districts is optional, and can't have a district twice, as a contest can't" {
+  expect read_election(`{"jurisdictions": {}, "contests": []}`).other_districts.is_empty()
+  expect read_election(
+    `{"jurisdictions": {}, "contests": [], "other_districts": ["a", "b"]}`
+  ).other_districts == Set.of(words("a b"))
+  expect read_election(
+    each(
+      `{"jurisdictions": {}, "contests": [], "other_districts": ["a", "a"]}`,
+      `{"jurisdictions": {}, "contests": [{"id": "m", "title": "M", "jurisdiction": "j", "districts": ["a", "a"]}]}`,
+    )
+  ) fails Malformed { .. }
+}
+
 test "a previous plan with a missing or unknown field is refused" {
   expect read_plan(`{"styles": [], "without_ballot": [], "next_number": 3}`).next_number == 3
   expect read_plan(

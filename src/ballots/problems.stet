@@ -27,8 +27,8 @@ pub type Problem =
   | districts_in_order_overlap(jurisdiction: Text, districts: List<Text>, place: Place)
   | damaged_numbering(number: Int)
 
-// A part of the election's definition, with its id.
-pub type Part = division(Text) | jurisdiction(Text) | contest(Text)
+// A part of the election's definition, with its id if it has one.
+pub type Part = division(Text) | jurisdiction(Text) | contest(Text) | other_districts
 
 pub data Place { precinct: Text, units: List<Text> }
 
@@ -80,6 +80,7 @@ pub Part is Shown {
       :division(id) => "division {id}"
       :jurisdiction(id) => "jurisdiction {id}"
       :contest(id) => "contest {id}"
+      :other_districts => "other_districts"
     }
   }
 }
