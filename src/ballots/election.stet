@@ -81,6 +81,21 @@ pub spec fn Contest.is_well_formed(self, map: Geography) -> Bool {
     and @candidates.all_distinct(candidate => name_key(candidate.name))
 }
 
+pub spec fn Election.names_district(self, id: Text) -> Bool {
+  (any contest in @contests { contest.districts.has(id) })
+    or (any _, division in @divisions { division.area == id or division.districts.has(id) })
+    or (any _, jurisdiction in @jurisdictions { jurisdiction.rotates_by_district(id) })
+    or @other_districts.has(id)
+}
+
+pub spec fn Jurisdiction.rotates_by_district(self, id: Text) -> Bool {
+  @rotation is some(rotation) and rotation.by is :district and rotation.order.has(id)
+}
+
+pub spec fn Election.names_every_district(self, map: Geography) -> Bool {
+  every id, _ in map.districts { @names_district(id) }
+}
+
 // Finds the mistakes that show without working out any splits.
 internal fn Election.problems(self, map: Geography) -> List<Problem> {
   claim result.is_empty() == @is_well_formed(map)

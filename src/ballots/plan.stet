@@ -49,11 +49,14 @@ pub spec fn Plan.continues(self, previous: Numbering) -> Bool {
   }
 }
 
-// The map has no gap or overlap, and the election names only what's on it.
+// The map has no gap or overlap. The election names all of its districts, and only what's on it.
 pub spec fn passes_checks(election: Election, map: Geography, splits: [Split]) -> Bool {
-  election.is_well_formed(map) and precincts_tile(map) and every _, division in election.divisions {
-    every split in splits { division.fits(split) }
-  }
+  election.is_well_formed(map)
+    and election.names_every_district(map)
+    and precincts_tile(map)
+    and every _, division in election.divisions {
+      every split in splits { division.fits(split) }
+    }
 }
 
 // There's nothing to refuse in the election, on a map that has `splits`.

@@ -2,7 +2,7 @@ import random
 import ./coverage { Division }
 import ./election { Candidate, Contest, Jurisdiction }
 import ./helpers { Spelling, areas, contest, election_of, retyped, words }
-import ./rotation { Rotation }
+import ./rotation { PlaceKind, Rotation }
 
 fn small_map() -> Geography {
   Geography {
@@ -115,4 +115,75 @@ test "an id, a title or a name in which nothing shows is refused" (seed: u64) {
     Contest { ..good, candidates: [Candidate { name: nothing }] },
   )
   expect generate(election_of([blank]), small_map()) fails Refused { problems: [:blank_text(_)] }
+}
+
+// These are in the usual order. Each is the id of a district, and of a precinct too.
+table Id   | text: Str {
+  two      | "2"
+  ten      | "10"
+  capital  | "Fire"
+  plain    | "fire"
+  padded   | "fire-01"
+  numbered | "fire-1"
+}
+
+// Where an election can have an id, and whether that names the district.
+table Role          | names_it: Bool {
+  in_contest        | true
+  as_area           | true
+  in_division       | true
+  in_district_order | true
+  in_other          | true
+  in_precinct_order | false
+  as_own_id         | false
+}
+
+// Adds a part that has the id in that role. It's sound if every district covers the whole map.
+fn Role.add_to(self, edit election: Election, id: Text) {
+  key = "{@name} {id}"
+  match self {
+    :in_contest => election.contests.push(contest(key, "county {id}", "A"))
+    :as_area => election.divisions[key] = Division { area: id, districts: Set.of(words("county")) }
+    :in_division => election.divisions[key] = Division { districts: Set.of([id]) }
+    :in_district_order => election.jurisdictions[key] = rotating(:district, id)
+    :in_other => election.other_districts.add(id)
+    :in_precinct_order => election.jurisdictions[key] = rotating(:precinct, id)
+    :as_own_id => {
+      election.contests.push(contest(id, "county", id))
+      election.divisions[id] = Division { districts: Set.of(words("county")) }
+      election.jurisdictions[id] = Jurisdiction {}
+    }
+  }
+}
+
+fn rotating(by: PlaceKind, id: Text) -> Jurisdiction {
+  Jurisdiction { rotation: Rotation { by, order: [id] } }
+}
+
+fn messages(election: Election, map: Geography) -> List<Text> {
+  _ = generate(election, map) catch e { return e.problems.map(problem => problem.text()) }
+  []
+}
+
+test "just the districts that the election doesn't name are refused, in the usual order" (
+  drawn: List<(Id, Role, Role)>,
+) {
+  ids = Id.all.map(id => "{id.text}")
+  var map = Geography {
+    precincts: Map.of(ids, id => (id, Set.of([id]))),
+    districts: Map.of_pairs([("county", Set.of(ids))]),
+  }
+
+  var election = election_of([contest("sheriff", "county", "A")]), named = Set<Text>()
+  for (id, first, second) in drawn {
+    if map.districts.has(id.text) { continue }
+    map.districts[id.text] = Set.of(ids)
+    for role in Set.of([first, second]) { role.add_to(edit election, id.text) }
+    if first.names_it or second.names_it { named.add(id.text) }
+  }
+
+  unnamed = ids.filter(id => map.districts.has(id) and not named.has(id))
+  expect messages(election, map) == unnamed.map(id => {
+    "district {id} (6 units) is on the map, but the election doesn't name it: correct its rows, or add it to other_districts"
+  })
 }

@@ -70,6 +70,20 @@ pub proof fn voters_get_their_contests_once(
   }
 }
 
+// If a map gets styles, then no edit of it that brings in a new district id does. So a row whose
+// district is misspelled can't quietly take a contest from its voters.
+pub proof fn misspelled_districts_are_refused(
+  election: Election,
+  map: Geography,
+  edited: Geography,
+  previous: Numbering,
+) {
+  claim if generate(election, map, previous) returns _
+      and generate(election, edited, previous) returns _ {
+    every id, _ in edited.districts { map.districts.has(id) }
+  }
+}
+
 // The rules leave no choice of who comes first: only one ballot is right for a split.
 pub proof fn rules_allow_one_ballot(
   ballot: [BallotContest],
