@@ -1,7 +1,7 @@
 # Notes
 
 ## Open questions about the spec
-- **Should every district have to be in a division, or be marked as standing alone?** Today one that's in none isn't checked. If its row is lost from a file that was cut short, or says `City` for `city`, those voters lose its contests and the run succeeds. Requiring that would catch most such slips, but would refuse elections that work today.
+None.
 
 ## Rules that must always hold
 1. Every voter is in exactly one split, with those of their precinct who share all the same districts.
@@ -12,8 +12,12 @@
 6. Style numbers don't depend on the order of the map's rows. Given the previous run, an unchanged ballot keeps its number, and no number passes to a different ballot.
 7. Every style has a contest and a split, and an election with none of the mistakes that README.md and these notes list isn't refused.
 8. The text, the CSV, the JSON and `style_for` all give a voter the same style.
+9. No style is issued while the map has a district that the election doesn't name.
+10. Listing a district in `other_districts` changes no split, ballot or number.
 
 ## Other rules that a user would notice
+- Divisions are optional, so a district needn't be in one.
+- A jurisdiction's rotation names its districts even if no contest uses it. A district with no units, which only a map that's built in code can have, has to be named too.
 - A district can't reach past the precincts, or past the area that it helps to divide. So a county has to trim statewide districts to its own map.
 - The election orders the contests, in one list for all ballots. A jurisdiction's rules only order candidates.
 - By default, a precinct that doesn't vote on a contest uses no turn of its rotation. Otherwise a contest in every second precinct could always start with the same name.
@@ -27,6 +31,6 @@
 - A contest is refused if it would be on no ballot, repeats an id or a name, or has a blank id, title or name. That goes by what a reader sees, so extra spaces, hidden characters and how an accent was typed don't count, and nor does a name's case: two names in one contest that differ only in case are refused. What's accepted is printed as it was typed.
 - Each split that votes on a rotating contest has to be at exactly one place in the order, even if the contest has no names to rotate. An order can't repeat a place, or name one that isn't on the map.
 - Sort names are compared part by part, at their commas, ignoring case, spaces, periods, plain hyphens, the apostrophes ' and ’, and commas at the end. A missing sort name, an empty part (as in `", Zed"`), a tie or a letter that's outside the alphabet, such as an accented one, is refused. An alphabet can't repeat a letter.
-- Problems come in two rounds. Those with the map, the divisions and the election's own lists come first, and then those with laying out each contest.
+- Problems come in two rounds. Those with the map, the divisions and the election's own lists come first, and then those with laying out each contest. The first round has a line for each district that isn't named, in the usual order of districts.
 - If a candidate's name has a slash, as a ticket's may, the text report gives each of that contest's names its own line.
 - The text report and the messages show a control character as U+FFFD. CSV and JSON are for programs, so they have ids as they are, with no marks against a spreadsheet's formulas.

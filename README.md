@@ -28,8 +28,14 @@ The election is JSON, as in [example/election.json](example/election.json):
 |-|-|
 | `contests` | A list, in ballot order. Each has an `id`, a `title`, a `jurisdiction`, the `districts` that vote on it, and `candidates`, which a ballot question leaves out. A candidate has a `name`, and a `sort_name` such as `"Lee, Ann"` if names are sorted. |
 | `jurisdictions` | Each jurisdiction's `names` and `rotation`, by its id. |
-| `divisions` | Districts that should cover an area exactly once, as in `"wards": {"area": "city", "districts": ["ward-1", "ward-2"]}`. With no `area`, they divide the whole map. **Districts are only checked against each other if you list them here.** Without that, a row that's missing or misspelled just takes contests from its voters. A rotation's districts are checked too, but only where someone votes on its contests. |
+| `divisions` | Optional. Districts that should cover an area exactly once, as in `"wards": {"area": "city", "districts": ["ward-1", "ward-2"]}`. With no `area`, they divide the whole map. **Districts are only checked against each other if you list them here.** A rotation's districts are checked too, but only where someone votes on its contests. |
 | `other_districts` | An optional list of districts with nothing on the ballot this time. It may also hold ones that are named elsewhere, so you can keep one list from election to election. Each has to be on the map. Listing a district changes no split, ballot or number, and it still breaks precincts. |
+
+**The election has to name every district on the map,** so a misspelled one is refused. A district is named if a contest lists it, if a division has it as its area or as one of its districts, if it's in the order of a rotation by district, or if it's in `other_districts`. Ids match exactly, and a precinct with the same id doesn't count.
+
+    district School (1 unit) is on the map, but the election doesn't name it: correct its rows, or add it to other_districts
+
+**Two slips can't be known from the files:** a row that's missing from a district in no division, and one that's given to another real district. Unless that leaves a gap or an overlap in a division or a rotation, the run succeeds, and those voters get the wrong contests.
 
 A jurisdiction first puts the names in a starting order:
 

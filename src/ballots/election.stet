@@ -3,7 +3,7 @@ pub module
 
 import json { Json }
 import ./coverage { Division }
-import ./geography { Geography }
+import ./geography { Geography, ids_in_order }
 import ./name_order { NameOrder }
 import ./problems { Part, Problem }
 import ./rotation { Rotation }
@@ -128,6 +128,59 @@ internal fn Election.problems(self, map: Geography) -> List<Problem> {
   ids = @contests.map(contest => as_seen(contest.id))
   problems += repeats(ids).map(id => Problem.repeated_contest(id))
   problems + unknown_districts(:other_districts, @other_districts.keys(), map)
+}
+
+// A misspelled row makes a district of its own, which only shows because nothing names it.
+internal fn Election.unnamed_districts(self, map: Geography) -> List<Problem> {
+  claim result.is_empty() == @names_every_district(map)
+
+  named = @named_districts()
+  ids_in_order(map.districts)
+    .filter(id => not named.has(id))
+    .map(id => Problem.unnamed_district(id, map.districts[id].size))
+}
+
+fn Election.named_districts(self) -> Set<Text> {
+  claim every id: Text { result.has(id) == @names_district(id) }
+
+  var named = copy @other_districts
+  for done, contest in @contests {
+    invariant every id: Text {
+      named.has(id)
+        == (@other_districts.has(id) or any other in @contests[..done] { other.districts.has(id) })
+    }
+
+    named.add_all(contest.districts)
+  }
+
+  spec before_divisions = named
+  for _, division in @divisions {
+    invariant every id: Text {
+      named.has(id)
+        == (before_divisions.has(id) or any done, other in @divisions {
+          not _rest.has(done) and (other.area == id or other.districts.has(id))
+        })
+    }
+
+    named.add_all(division.districts)
+    if division.area is some(area) { named.add(area) }
+  }
+
+  spec before_rotations = named
+  for _, jurisdiction in @jurisdictions {
+    invariant every id: Text {
+      named.has(id)
+        == (before_rotations.has(id) or any done, other in @jurisdictions {
+          not _rest.has(done) and other.rotates_by_district(id)
+        })
+    }
+
+    if jurisdiction.rotation is some(rotation) and rotation.by is :district {
+      named.extend(rotation.order)
+    }
+  }
+
+  named
 }
 
 fn division_problems(id: Text, division: Division, map: Geography) -> List<Problem> {

@@ -209,7 +209,7 @@ fn add_area(edit index: AreasByUnit, id: Text, units: Set<Text>) {
 }
 
 // Sorts as people count, with P2 before P10. The id itself settles a tie, as of P02 and P2.
-fn ids_in_order(areas: Areas) -> List<Text> {
+internal fn ids_in_order(areas: Areas) -> List<Text> {
   claim every id: Text { result.has(id) == areas.has(id) }
   claim result.all_distinct(id => id)
 

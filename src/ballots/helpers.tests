@@ -1,7 +1,7 @@
 // Short ways for tests to write their inputs.
 import random
 import ./election { Candidate, Contest, Election, Jurisdiction }
-import ./geography { Areas }
+import ./geography { Areas, Geography }
 
 // Reads text such as "P1: a b; P2: c".
 pub fn areas(text: Str) -> Areas {
@@ -29,6 +29,11 @@ pub fn contest(id: Str, districts: Str, names: Str) -> Contest {
 // An election whose one jurisdiction, which `contest` names, has these rules.
 pub fn election_of(contests: [Contest], rules: Jurisdiction = Jurisdiction {}) -> Election {
   Election { jurisdictions: Map.of_pairs([("county", rules)]), contests }
+}
+
+// Lists all of the map's districts, so that a test needn't give each a contest.
+pub fn naming_all(election: Election, map: Geography) -> Election {
+  Election { ..election, other_districts: Set.of(map.districts.keys()) }
 }
 
 // Real spellings that a reader can tell apart, though some only just.

@@ -131,7 +131,7 @@ fn election_of(races: [Race]) -> Election {
     ("sides", Division { districts: Set.of(ids([:east, :west])) }),
   ])
 
-  Election { divisions, jurisdictions, contests }
+  Election { divisions, jurisdictions, contests, other_districts: Set.of(ids([:school])) }
 }
 
 fn is_sound(unit: Unit) -> Bool {

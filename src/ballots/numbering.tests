@@ -1,12 +1,12 @@
 import ./election { Contest }
 import ./geography { Geography }
-import ./helpers { areas, contest, election_of }
+import ./helpers { areas, contest, election_of, naming_all }
 import ./plan { Style, generate }
 
 fn run(contests: [Contest], previous: Plan? = none) -> Plan {
   map = Geography { precincts: areas("P1: a; P2: b; P3: c"), districts: areas("x: a; y: b; z: c") }
   generate(
-    election_of(contests),
+    naming_all(election_of(contests), map),
     map,
     if previous is some(plan) { Numbering.of(plan) } else { Numbering() },
   )

@@ -146,10 +146,11 @@ pub fn generate(election: Election, map: Geography, previous: Numbering = Number
 fn check_input(election: Election, map: Geography, index: SplitIndex) fails Refused {
   claim succeeds == passes_checks(election, map, index.splits)
 
-  var problems = election.problems(map) + precinct_problems(map)
+  var problems = election.problems(map) + election.unnamed_districts(map) + precinct_problems(map)
   for id, division in election.divisions {
     invariant problems.is_empty()
       == (election.is_well_formed(map)
+        and election.names_every_district(map)
         and precincts_tile(map)
         and every done, other in election.divisions {
           _rest.has(done) or every split in index.splits { other.fits(split) }

@@ -1,7 +1,7 @@
 import random
 import ./coverage { Division }
 import ./election { Candidate, Contest, Jurisdiction }
-import ./helpers { Spelling, areas, contest, election_of, retyped, words }
+import ./helpers { Spelling, areas, contest, election_of, naming_all, retyped, words }
 import ./rotation { PlaceKind, Rotation }
 
 fn small_map() -> Geography {
@@ -11,13 +11,17 @@ fn small_map() -> Geography {
   }
 }
 
+fn small_plan(election: Election) -> Plan {
+  generate(naming_all(election, small_map()), small_map())
+}
+
 fn outline(plan: Plan) -> List<Text> {
   plan.styles.map(style => "{style.number}: {style.splits.map(split => split.id()).join(" ")}")
 }
 
 test "splits with the same ballot share a style, even if their districts or precincts differ" {
   election = election_of([contest("mayor", "city", "A B"), contest("ward", "north", "C")])
-  plan = generate(election, small_map())
+  plan = small_plan(election)
   expect outline(plan) == ["1: P1.1", "2: P1.2 P2.1 P2.2"]
   expect plan.without_ballot.map(split => split.id()) == ["P3.1"]
 }
@@ -25,12 +29,11 @@ test "splits with the same ballot share a style, even if their districts or prec
 test "different contests are different styles, even with the same title and names" {
   north = contest("ward", "north", "A B")
   south = Contest { ..north, id: "other", districts: Set.of(words("south")) }
-  expect outline(generate(election_of([north, south]), small_map()))
-    == ["1: P1.1", "2: P1.2 P2.1 P2.2"]
+  expect outline(small_plan(election_of([north, south]))) == ["1: P1.1", "2: P1.2 P2.1 P2.2"]
 }
 
 test "an election with no contests has no styles" {
-  plan = generate(election_of([]), small_map())
+  plan = small_plan(election_of([]))
   expect plan.styles == [] and plan.without_ballot.size == 5
 }
 
@@ -41,7 +44,7 @@ test "a gap stops every style, even where no contest depends on it" {
     divisions: Map.of_pairs([("wards", wards)]),
   }
 
-  expect generate(election, small_map()) fails Refused { problems: [:gap("wards", _)] }
+  expect small_plan(election) fails Refused { problems: [:gap("wards", _)] }
 }
 
 test "no style is issued for an order that repeats a place, or has a split at two" {
@@ -56,13 +59,11 @@ test "no style is issued for an order that repeats a place, or has a split at tw
     ),
   )
   election = election_of([contest("mayor", "city", "A B")], Jurisdiction { rotation })
-  expect generate(election, small_map()) fails Refused { problems: [found] }
-    and found.text() == problem
+  expect small_plan(election) fails Refused { problems: [found] } and found.text() == problem
 }
 
 test "a unit's style is found, and a unit with no ballot is told from one that's unknown" {
-  plan =
-    generate(election_of([contest("x", "north", "A"), contest("y", "south", "B")]), small_map())
+  plan = small_plan(election_of([contest("x", "north", "A"), contest("y", "south", "B")]))
   expect plan.style_for("d")?.number == 2
   expect plan.style_for("e") is none
   expect plan.style_for("z") fails UnknownUnit { unit: "z" }
@@ -82,11 +83,9 @@ test "names are printed as they were typed, or refused just when a voter would s
   candidates = names.map(name => Candidate { name })
   election = election_of([Contest { ..contest("mayor", "city", ""), candidates }])
   if Set.of(listed).size == listed.size {
-    expect generate(election, small_map()).styles[0].ballot[0].candidates == names
+    expect small_plan(election).styles[0].ballot[0].candidates == names
   } else {
-    expect generate(election, small_map()) fails Refused {
-      problems: [:repeated_candidate("mayor", _)],
-    }
+    expect small_plan(election) fails Refused { problems: [:repeated_candidate("mayor", _)] }
   }
 }
 
@@ -99,9 +98,9 @@ test "two contests are refused just when their ids look the same" (
   ids = [retyped(first.text, edit rng), retyped(second.text, edit rng)]
   election = election_of(ids.map(id => contest(id, "city", "A")))
   if first == second {
-    expect generate(election, small_map()) fails Refused { problems: [:repeated_contest(_)] }
+    expect small_plan(election) fails Refused { problems: [:repeated_contest(_)] }
   } else {
-    expect generate(election, small_map()).styles[0].ballot.map(printed => printed.id) == ids
+    expect small_plan(election).styles[0].ballot.map(printed => printed.id) == ids
   }
 }
 
@@ -114,7 +113,7 @@ test "an id, a title or a name in which nothing shows is refused" (seed: u64) {
     Contest { ..good, title: nothing },
     Contest { ..good, candidates: [Candidate { name: nothing }] },
   )
-  expect generate(election_of([blank]), small_map()) fails Refused { problems: [:blank_text(_)] }
+  expect small_plan(election_of([blank])) fails Refused { problems: [:blank_text(_)] }
 }
 
 // These are in the usual order. Each is the id of a district, and of a precinct too.
@@ -186,4 +185,28 @@ test "just the districts that the election doesn't name are refused, in the usua
   expect messages(election, map) == unnamed.map(id => {
     "district {id} (6 units) is on the map, but the election doesn't name it: correct its rows, or add it to other_districts"
   })
+}
+
+test "an unnamed district is listed with the first round's other problems, even with no units" {
+  map = Geography {
+    precincts: areas("P1: a b"),
+    districts: areas("city: a b; north: a; soth: b; lake:"),
+  }
+
+  // Nobody votes on the dam, but that's for the second round.
+  election = Election {
+    ..election_of([contest("dam", "", "")]),
+    divisions: Map.of_pairs([
+      ("wards", Division { area: "city", districts: Set.of(words("north south")) }),
+    ]),
+  }
+
+  expect generate(election, map) fails Refused {
+    problems: [
+      :unknown_district(:division("wards"), "south"),
+      :unnamed_district("lake", 0),
+      :unnamed_district("soth", 1),
+      :gap("wards", _),
+    ],
+  }
 }

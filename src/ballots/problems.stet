@@ -11,6 +11,7 @@ pub type Problem =
   | overlap(division: Text, districts: List<Text>, place: Place)
   | outside_area(division: Text, districts: List<Text>, area: Text, place: Place)
   | unknown_district(named_by: Part, district: Text)
+  | unnamed_district(district: Text, unit_count: Size)
   | repeated_contest(contest: Text)
   | repeated_candidate(contest: Text, name: Text)
   | blank_text(contest: Text)
@@ -45,6 +46,7 @@ pub Problem is Shown {
       :outside_area(division, districts, area, place) => "outside: division {division} divides {area}, but has {place} beyond it (in {districts.join(", ")})"
       :unknown_district(part, district) =>
         "{part} names district {district}, which isn't on the map"
+      :unnamed_district(district, unit_count) => "district {district} ({unit_count.with_noun("unit", "units")}) is on the map, but the election doesn't name it: correct its rows, or add it to other_districts"
       :repeated_contest(contest) => "more than one contest has the id {contest}"
       :repeated_candidate(contest, name) => "contest {contest} lists {name} more than once"
       :blank_text(contest) => "contest \"{contest}\" has a blank id, title or candidate's name"

@@ -82,6 +82,8 @@ pub proof fn misspelled_districts_are_refused(
       and generate(election, edited, previous) returns _ {
     every id, _ in edited.districts { map.districts.has(id) }
   }
+
+  if generate(election, map, previous) returns _ { named_districts_are_on_map(election, map) }
 }
 
 // The rules leave no choice of who comes first: only one ballot is right for a split.
@@ -215,6 +217,13 @@ proof fn apart_by_boundaries(split: Split, other: Split, map: Geography) {
   require overlap_nowhere(map.precincts), map.agrees_with(split), map.agrees_with(other)
   require split == other or split.is_apart_from(other)
   claim follow_boundaries(split, other, map)
+}
+
+proof fn named_districts_are_on_map(election: Election, map: Geography) {
+  require election.is_well_formed(map)
+  claim every id: Text {
+    if election.names_district(id) { map.districts.has(id) }
+  }
 }
 
 proof fn rules_allow_one_printing(
