@@ -102,3 +102,14 @@ assert (refused.returncode, refused.stdout) == (1, ""), refused.returncode
 assert refused.stderr == (
     "ballot-styles: overlap: districts ward-0-0, ward-1-0 of division city-0-0 share unit 0-0 of precinct P0-0\n"
     "ballot-styles: found 1 problem, so no styles were issued\n"), refused.stderr
+
+# So does one misspelled row, in a district that's in no division.
+write_areas("districts.csv", "district",
+            ((name.capitalize() if (name, x, y) == ("school-0-0", 0, 0) else name, x, y)
+             for x, y in units for name in districts_of(x, y)))
+refused = run("--format", "text")
+assert (refused.returncode, refused.stdout) == (1, ""), refused.returncode
+assert refused.stderr == (
+    "ballot-styles: district School-0-0 (1 unit) is on the map, but the election doesn't name it: "
+    "correct its rows, or add it to other_districts\n"
+    "ballot-styles: found 1 problem, so no styles were issued\n"), refused.stderr

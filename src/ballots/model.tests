@@ -299,6 +299,18 @@ test "the order of the map's rows changes nothing" (
     == generate(election_of(races), map_of(units, 0))
 }
 
+test "listing more of the map's districts in other_districts changes nothing" (
+  extra: List<SoundUnit>,
+  races: List<Race>,
+  listed: List<District>,
+) {
+  map = map_of(units_of(extra), 0)
+  var election = election_of(races)
+  plan = generate(election, map)
+  election.other_districts.extend(ids(listed))
+  expect generate(election, map) == plan
+}
+
 test "no name comes first in two more of a contest's precincts than another does" (
   extra: List<SoundUnit>,
   race: Race,
