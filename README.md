@@ -84,10 +84,11 @@ Copy src/ballots/ into your project, and add the line `folder src/ballots restri
 - The names are then rotated by that rule, and none is lost or repeated. No order repeats a place, and each split that votes on a rotating contest is at exactly one. So only one ballot is right for a split.
 - No two styles have the same ballot or the same number. A style has at least one contest and one split, and its splits all have its ballot.
 - No unit is in two precincts, and every unit of a district is in one. Each unit of a divided area is in exactly one of the division's districts, and no unit outside it is in any.
+- The election names every district on the map. So if a map gets styles, no edit of it that brings in a new district id gets any for the same election.
 - A ballot that the previous plan had keeps its number, and any other gets one that's no lower than that plan's `next_number`. That never goes down, and is above every number in use. `Numbering.of` never refuses a plan that `generate` returned.
 
 **Proved of refusals:** `generate` refuses just those elections that aren't sound, unless the previous plan's `next_number` is so near 2^63 that the numbers could run out. `is_sound`, in plan.stet, says what's sound:
-- The precincts and the divisions have no gap or overlap, and each district, precinct and jurisdiction that's named exists.
+- The precincts and the divisions have no gap or overlap, and each district, precinct and jurisdiction that's named exists. Every district on the map is named.
 - No contest's id, title or candidate's name is blank. Nothing repeats among the contests' ids, a contest's names, an alphabet or an order. Which ids and names look blank, or look the same, is only tested.
 - Someone votes on each contest, its names can be sorted if they have to be, and its rotation has one place for each of its splits.
 
@@ -99,7 +100,8 @@ Copy src/ballots/ into your project, and add the line `folder src/ballots restri
 The proofs assume the claims of Stet's own libraries, and say nothing of a run that panics, runs out of memory or never ends. None covers the reading of files, or the command.
 
 **Only tested:**
-- Against a slow model, on generated elections with drawn alphabets and shuffled orders: the order of the map's rows changes nothing, new styles are numbered in precinct order, and the CSV leads each unit to its ballot after numbers have been retired.
+- Against a slow model, on generated elections with drawn alphabets and shuffled orders: the order of the map's rows changes nothing, nor does listing more districts in `other_districts`, new styles are numbered in precinct order, and the CSV leads each unit to its ballot after numbers have been retired.
+- On generated elections: a refusal has a line for each district that isn't named, in the usual order.
 - On generated names: the letters that are read from sort names and alphabets, which names and ids look the same, and that the text report shows where each name ends.
 - On generated map files: ids that look the same, a second header, and other columns. The first is checked as a file is read, so a map that you build in code has its ids compared exactly.
 - On generated plans, with gaps in their numbers and ids that need quotes: the text report agrees with the CSV, the JSON and `style_for`, and the JSON reads back.
