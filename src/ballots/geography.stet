@@ -9,14 +9,26 @@ pub type Areas = Map<Text, Set<Text>>
 pub data Geography { precincts: Areas, districts: Areas }
 
 // The part of a precinct that's in just these districts. It needn't be in one piece on the ground.
+// A primary's plan lists a split once for each of its ballots, with the groups that get that one.
 pub data Split {
   precinct: Text,
   number: Int,  // This counts from 1 in each precinct.
   districts: List<Text>,
   units: List<Text>,
+  parties: List<Text>? = none,  // These are the groups, in party order. With none, it's everyone.
 }
 
 pub fn Split.id(self) -> Text { "{@precinct}.{@number}" }
+
+// A voter whose group isn't known is only covered by a listing that's for everyone.
+pub fn Split.is_for(self, group: Text?) -> Bool {
+  claim result == (@parties is none or (@parties is some(ids) and any id in ids { group == id }))
+
+  parties = @parties else return true
+  group is some(id) and parties.has(id)
+}
+
+pub fn Split.lists(self, unit: Text, group: Text?) -> Bool { @is_for(group) and @units.has(unit) }
 
 // Splits aren't printed when there's a problem, so a message names the units instead.
 internal fn Split.place(self) -> Place { Place { precinct: @precinct, units: @units } }

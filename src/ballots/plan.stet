@@ -25,6 +25,9 @@ pub Plan is Json { is_saved = true }
 
 pub data UnknownUnit { unit: Text }
 
+// A lookup in a primary had no group, or one that the election doesn't have.
+pub data UnknownGroup { group: Text? }
+
 // Says of every split in the plan, and of the ballot that it gets, that they pass a test.
 pub spec fn Plan.every_split(self, holds: fn(Split, Ballot) -> Bool) -> Bool {
   (every style in @styles {
@@ -66,20 +69,28 @@ pub spec fn is_sound(election: Election, map: Geography, splits: [Split]) -> Boo
 }
 
 // Returns the style for the voters of a map unit, or none if they have no ballot. Fails for a unit
-// that isn't on the map. It searches the whole plan, so for many units, loop over `styles` instead.
-pub fn Plan.style_for(self, unit: Text) -> read Style? fails UnknownUnit {
-  claim fails == @every_split((split, _) => not split.units.has(unit))
+// that isn't on the map. In a primary, it also fails unless `group` is a party or "unaffiliated".
+// It searches the whole plan, so for many units, loop over `styles` instead.
+pub fn Plan.style_for(self, unit: Text, group: Text? = none) -> read Style?
+    fails UnknownUnit | UnknownGroup {
+  claim fails == @every_split((split, _) => not split.lists(unit, group))
+  claim (fails UnknownUnit) == @every_split((split, _) => not split.units.has(unit))
   claim if succeeds {
     match result {
-      some(style) => @styles.has(style) and any split in style.splits { split.units.has(unit) }
-      none => any split in @without_ballot { split.units.has(unit) }
+      some(style) => @styles.has(style) and any split in style.splits { split.lists(unit, group) }
+      none => any split in @without_ballot { split.lists(unit, group) }
     }
   }
 
-  if @without_ballot.any(split => split.units.has(unit)) { return none }
-  at = @styles.find_where(style => style.splits.any(split => split.units.has(unit)))
-    else fail UnknownUnit { unit }
-  @styles[at]
+  if @without_ballot.any(split => split.lists(unit, group)) { return none }
+  found = @styles.find_where(style => style.splits.any(split => split.lists(unit, group)))
+  if found is some(at) { return @styles[at] }
+  if @any_split(split => split.units.has(unit)) { fail UnknownGroup { group } }
+  fail UnknownUnit { unit }
+}
+
+fn Plan.any_split(self, holds: fn(Split) -> Bool) -> Bool {
+  @without_ballot.any(holds) or @styles.any(style => style.splits.any(holds))
 }
 
 // To keep the numbers of an earlier plan, pass `Numbering.of(earlier)`. Fails with the problems

@@ -210,3 +210,44 @@ test "an unnamed district is listed with the first round's other problems, even 
     ],
   }
 }
+
+// Unit a's Democrats have style 1 and its Republicans style 2. Only unit b's Republicans vote.
+fn primary_plan() -> Plan {
+  [a, b] = Geography { precincts: areas("P1: a; P2: b"), districts: Map() }.splits()
+    else panic("there are two splits")
+  Plan {
+    styles: [
+      Style { number: 1, ballot: [], splits: [listed(a, "DEM")] },
+      Style { number: 2, ballot: [], splits: [listed(a, "REP"), listed(b, "REP")] },
+    ],
+    without_ballot: [listed(a, "unaffiliated"), listed(b, "DEM unaffiliated")],
+    next_number: 3,
+  }
+}
+
+fn listed(split: Split, groups: Str) -> Split { Split { ..split, parties: words(groups) } }
+
+test "in a primary, a style is found by unit and group" {
+  plan = primary_plan()
+  expect plan.style_for("a", "DEM")?.number == 1
+  expect plan.style_for("a", "REP")?.number == 2
+  expect plan.style_for("b", "REP")?.number == 2
+  expect plan.style_for("a", "unaffiliated") is none
+  expect plan.style_for("b", "DEM") is none
+  expect plan.style_for("z", "DEM") fails UnknownUnit { unit: "z" }
+}
+
+test "in a primary, a lookup with no group or an unknown one fails" {
+  unit = each("a", "b")
+  expect primary_plan().style_for(unit) fails UnknownGroup { group: none }
+  group = each("LIB", "dem", "DEM ", "Unaffiliated", "")
+  expect primary_plan().style_for(unit, group) fails UnknownGroup { group: given }
+    and given == group
+}
+
+test "outside a primary, a voter's group makes no difference" {
+  plan = small_plan(election_of([contest("x", "north", "A"), contest("y", "south", "B")]))
+  group = each("DEM", "unaffiliated")
+  expect plan.style_for("d", group)?.number == 2
+  expect plan.style_for("e", group) is none
+}
