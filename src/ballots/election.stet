@@ -9,6 +9,9 @@ import ./problems { Part, Problem }
 import ./rotation { Rotation }
 import ./spelling { as_seen, looks_blank, name_key }
 
+// The group of a primary's voters who are in no party.
+pub const unaffiliated: Text = "unaffiliated"
+
 pub data Election {
   divisions: Map<Text, Division> = Map(),
   jurisdictions: Map<Text, Jurisdiction>,

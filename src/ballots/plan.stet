@@ -89,7 +89,13 @@ pub fn Plan.style_for(self, unit: Text, group: Text? = none) -> read Style?
   fail UnknownUnit { unit }
 }
 
-fn Plan.any_split(self, holds: fn(Split) -> Bool) -> Bool {
+pub fn Plan.has_groups(self) -> Bool {
+  claim result == not @every_split((split, _) => split.parties is none)
+
+  @any_split(split => split.parties is not none)
+}
+
+internal fn Plan.any_split(self, holds: fn(Split) -> Bool) -> Bool {
   @without_ballot.any(holds) or @styles.any(style => style.splits.any(holds))
 }
 

@@ -5,12 +5,14 @@ import csv
 import json
 import printf
 import ./ballot { BallotContest }
+import ./election { unaffiliated }
 import ./geography { Split }
 import ./plan { Plan }
 
 // Lists each style's splits and ballot, for staff to proofread.
 pub fn as_text(plan: Plan) -> Text {
-  split_count = plan.styles.sum(style => style.splits.size) + plan.without_ballot.size
+  split_count =
+    plan.styles.sum(style => count_splits(style.splits)) + count_splits(plan.without_ballot)
   var text = "{plan.styles.size.with_noun("style", "styles")} for {split_count.with_noun("split", "splits")}\n"
   for style in plan.styles {
     text.add("\nStyle {style.number}\n")
@@ -23,18 +25,29 @@ pub fn as_text(plan: Plan) -> Text {
   text
 }
 
-// Has a row for each map unit, to join with a voter file. The style is empty if there's no ballot.
-pub fn as_csv(plan: Plan) -> Text {
+// Has a row for each map unit, or in a primary for each unit and group, to join with a voter file.
+// The style is empty if there's no ballot. `is_primary` only matters for an empty map, whose plan
+// can't show whether the header needs a party column.
+pub fn as_csv(plan: Plan, is_primary: Bool = false) -> Text {
   claim result
-    == csv_line(["unit", "precinct", "split", "style"])
+    == header_line(has_party_column(plan, is_primary))
       + plan.styles.flat_map(style => unit_lines(style.splits, "{style.number}"))
       + unit_lines(plan.without_ballot, "")
 
   var table = csv.Writer.for_programs(',', line_ending: :lf)
-  table.write_row(["unit", "precinct", "split", "style"])
+  if has_party_column(plan, is_primary) {
+    table.write_row(["unit", "precinct", "split", "party", "style"])
+  } else {
+    table.write_row(["unit", "precinct", "split", "style"])
+  }
+
   for style in plan.styles { add_rows(edit table, style.splits, "{style.number}") }
   add_rows(edit table, plan.without_ballot, "")
   table.take_text()
+}
+
+pub fn has_party_column(plan: Plan, is_primary: Bool) -> Bool {
+  plan.has_groups() or (is_primary and not plan.any_split(_ => true))
 }
 
 // Has the whole plan, which `input.read_plan` reads back.
@@ -46,14 +59,26 @@ pub fn as_json(plan: Plan) -> Text {
 
 pub spec fn csv_line(cells: [Text]) -> List<u8> { csv.format_row(cells, cells.size, ',') + "\n" }
 
-// A line for each unit of these splits, which all have this style.
+pub spec fn header_line(is_primary: Bool) -> List<u8> {
+  if is_primary {
+    csv_line(["unit", "precinct", "split", "party", "style"])
+  } else {
+    csv_line(["unit", "precinct", "split", "style"])
+  }
+}
+
+// The lines for each unit of these splits, which all have this style.
 pub spec fn unit_lines(splits: [Split], style: Str) -> List<u8> {
-  splits.flat_map(split => split.units.flat_map(unit => csv_line([
-    unit,
-    split.precinct,
-    split.id(),
-    style,
-  ])))
+  splits.flat_map(split => split.units.flat_map(unit => group_lines(unit, split, style)))
+}
+
+// A line for each group that the split is listed for, or just one if it's for everyone.
+pub spec fn group_lines(unit: Text, split: Split, style: Str) -> List<u8> {
+  match split.parties {
+    some(groups) =>
+      groups.flat_map(group => csv_line([unit, split.precinct, split.id(), group, style]))
+    none => csv_line([unit, split.precinct, split.id(), style])
+  }
 }
 
 spec fn is_plain(table: csv.Writer) -> Bool {
@@ -66,16 +91,33 @@ fn add_rows(edit table: csv.Writer, splits: [Split], style: Str) {
   claim table.pending_text() == (old table).pending_text() + unit_lines(splits, style)
 
   for split in splits {
-    for unit in split.units { table.write_row([unit, split.precinct, split.id(), style]) }
+    for unit in split.units { add_unit(edit table, unit, split, style) }
   }
 }
+
+fn add_unit(edit table: csv.Writer, unit: Text, split: Split, style: Str) {
+  proved require is_plain(table)
+  claim is_plain(table)
+  claim table.pending_text() == (old table).pending_text() + group_lines(unit, split, style)
+
+  match split.parties {
+    some(groups) => for group in groups {
+      table.write_row([unit, split.precinct, split.id(), group, style])
+    }
+    none => table.write_row([unit, split.precinct, split.id(), style])
+  }
+}
+
+// However often a primary lists a split, just one of the listings is for its unaffiliated voters.
+fn count_splits(listed: [Split]) -> Int { listed.count(split => split.is_for(unaffiliated)) }
 
 // A line break in a name could otherwise pass for another line of the report.
 fn add_line(edit text: Text, line: Str) { text.add("  {printf.replace_control_chars(line)}\n") }
 
 fn describe_split(split: Split) -> Text {
   districts = if split.districts.is_empty() { "no district" } else { split.districts.join(", ") }
-  "Split {split.id()} ({split.units.size.with_noun("unit", "units")} in {districts})"
+  groups = if split.parties is some(parties) { " for {parties.join(", ")}" } else { "" }
+  "Split {split.id()} ({split.units.size.with_noun("unit", "units")} in {districts}){groups}"
 }
 
 fn add_contest(edit text: Text, contest: BallotContest) {
