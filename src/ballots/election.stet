@@ -17,6 +17,7 @@ pub data Election {
   jurisdictions: Map<Text, Jurisdiction>,
   contests: List<Contest>,             // Every ballot has its contests in this order.
   other_districts: Set<Text> = Set(),  // These may have nothing on the ballot this time.
+  parties: Set<Text> = Set(),          // With any, it's a primary. Their order is kept.
 }
 
 pub Election is Json
@@ -32,7 +33,11 @@ pub data Contest {
   jurisdiction: Text,
   districts: Set<Text>,
   candidates: List<Candidate> = [],
+  parties: Set<Text>? = none,  // Only their voters get it. With none, it's nonpartisan.
 }
+
+// A null `parties` might mean everyone or nobody, so it's refused.
+pub Contest is Json { null_is_none = false }
 
 // A sort name, such as "Lee, Ann", is only needed where the jurisdiction sorts names.
 pub data Candidate { name: Text, sort_name: Text? = none }
@@ -57,7 +62,22 @@ pub spec fn Election.is_well_formed(self, map: Geography) -> Bool {
     and (every _, jurisdiction in @jurisdictions { jurisdiction.is_well_formed(map) })
     and (every contest in @contests { contest.is_well_formed(map) })
     and @contests.all_distinct(contest => as_seen(contest.id))
-    and every id in @other_districts { map.districts.has(id) }
+    and (every id in @other_districts { map.districts.has(id) })
+    and are_told_apart(@parties.keys())
+    and every contest in @contests { contest.names_known_parties(@parties) }
+}
+
+// No party's id is blank, or looks like another group's.
+pub spec fn are_told_apart(parties: [Text]) -> Bool {
+  (every party in parties {
+    not looks_blank(party) and name_key(party) != name_key(unaffiliated)
+  }) and parties.all_distinct(party => name_key(party))
+}
+
+pub spec fn Contest.names_known_parties(self, known: Set<Text>) -> Bool {
+  if @parties is some(parties) {
+    not parties.is_empty() and every party in parties { known.has(party) and party != unaffiliated }
+  }
 }
 
 pub spec fn names_known_districts(division: Division, map: Geography) -> Bool {
@@ -130,7 +150,39 @@ internal fn Election.problems(self, map: Geography) -> List<Problem> {
 
   ids = @contests.map(contest => as_seen(contest.id))
   problems += repeats(ids).map(id => Problem.repeated_contest(id))
-  problems + unknown_districts(:other_districts, @other_districts.keys(), map)
+  problems += unknown_districts(:other_districts, @other_districts.keys(), map)
+  problems += party_problems(@parties.keys())
+  problems + @contests.flat_map(contest => contest.party_problems(@parties))
+}
+
+fn party_problems(parties: [Text]) -> List<Problem> {
+  claim result.is_empty() == are_told_apart(parties)
+
+  var problems = List<Problem>(), by_key = Map<Text, Text>()
+  by_key[name_key(unaffiliated)] = unaffiliated
+  for party in parties {
+    if looks_blank(party) {
+      problems.push(:blank_party(party))
+    } else if by_key.get(name_key(party)) is some(first) {
+      problems.push(:similar_party(party, first))
+    } else {
+      by_key[name_key(party)] = party
+    }
+  }
+
+  problems
+}
+
+fn Contest.party_problems(self, known: Set<Text>) -> List<Problem> {
+  claim result.is_empty() == @names_known_parties(known)
+
+  parties = @parties else return []
+  if parties.is_empty() { return [:no_parties(@id)] }
+  var problems = parties.keys()
+    .filter(party => party != unaffiliated and not known.has(party))
+    .map(party => Problem.unknown_party(@id, party))
+  if parties.has(unaffiliated) { problems.push(:names_unaffiliated(@id)) }
+  problems
 }
 
 // A misspelled row makes a district of its own, which only shows because nothing names it.

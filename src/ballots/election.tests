@@ -1,4 +1,4 @@
-import ./helpers { areas, contest, election_of, words }
+import ./helpers { areas, contest, election_of, partisan, primary_of, words }
 
 fn messages(election: Election) -> List<Text> {
   map = Geography { precincts: areas("P1: a b"), districts: areas("city: a b; north: a") }
@@ -72,4 +72,37 @@ test "a name or a contest's id that's repeated with a stray space is reported" {
   expect messages(election_of([mayor])) == ["contest mayor lists Ann Lee more than once"]
   expect messages(election_of([contest("bond", "city", ""), contest("bond ", "city", "")]))
     == ["more than one contest has the id bond"]
+}
+
+test "a contest may be for several parties, and a party needn't have one" {
+  expect messages(primary_of(words("DEM LIB REP"), [
+    partisan(contest("mayor", "city", "A"), "REP DEM"),
+    contest("bond", "city", ""),
+  ])) == []
+}
+
+test "a contest can only name the election's parties, even if that has none" {
+  mayor = partisan(contest("mayor", "city", "A"), "Dem unaffiliated")
+  expect messages(primary_of(words(each("DEM REP", "")), [mayor])) == [
+    "contest mayor names party \"Dem\", which the election doesn't list",
+    "contest mayor can't name unaffiliated, whose voters get only the nonpartisan contests",
+  ]
+}
+
+test "a contest's parties can't be empty" {
+  mayor = partisan(contest("mayor", "city", "A"), "")
+  expect messages(primary_of(words(each("DEM REP", "")), [mayor]))
+    == ["contest mayor has an empty list of parties, so it would be on no ballot"]
+}
+
+test "each party that's blank, or looks like an earlier one or like unaffiliated, is reported" {
+  expect messages(primary_of(["DEM", "", "dem", " ", "DEM ", "unaffiliated", "Unaffiliated"], []))
+    == [
+      "party \"\" is blank",
+      "party \"dem\" looks the same as the group \"DEM\"",
+      "party \" \" is blank",
+      "party \"DEM \" looks the same as the group \"DEM\"",
+      "party \"unaffiliated\" looks the same as the group \"unaffiliated\"",
+      "party \"Unaffiliated\" looks the same as the group \"unaffiliated\"",
+    ]
 }

@@ -31,6 +31,14 @@ pub fn election_of(contests: [Contest], rules: Jurisdiction = Jurisdiction {}) -
   Election { jurisdictions: Map.of_pairs([("county", rules)]), contests }
 }
 
+pub fn partisan(contest: Contest, parties: Str) -> Contest {
+  Contest { ..contest, parties: Set.of(words(parties)) }
+}
+
+pub fn primary_of(parties: [Text], contests: [Contest]) -> Election {
+  Election { ..election_of(contests), parties: Set.of(parties) }
+}
+
 // Lists all of the map's districts, so that a test needn't give each a contest.
 pub fn naming_all(election: Election, map: Geography) -> Election {
   Election { ..election, other_districts: Set.of(map.districts.keys()) }

@@ -85,6 +85,28 @@ test "other_districts is optional, and can't have a district twice, as a contest
   ) fails Malformed { .. }
 }
 
+// Reads an election of one contest. Each of those has the JSON that's given as its first fields.
+fn read_with(fields: Str, contest_fields: Str = "") -> Election {
+  rest = `"id": "m", "title": "M", "jurisdiction": "j", "districts": ["a"], "candidates": [{"name": "A", "sort_name": null}]`
+  read_election("\{{fields} \"jurisdictions\": \{}, \"contests\": [\{{contest_fields} {rest}}]}")
+}
+
+test "parties keep their order, and a contest's empty list isn't taken for a missing one" {
+  expect read_with(`"parties": ["REP", "LIB", "DEM"],`).parties.keys() == words("REP LIB DEM")
+  expect read_with("").parties.is_empty() and read_with("").contests[0].parties is none
+  expect read_with("", `"parties": [],`).contests[0].parties == Set<Text>()
+}
+
+test "a list of parties can't have the very same id twice, or be null" {
+  field = each(`"parties": ["DEM", "DEM"],`, `"parties": null,`)
+  expect read_with(field) fails Malformed { .. }
+  expect read_with(`"parties": ["DEM"],`, field) fails Malformed { .. }
+}
+
+test "a contest whose `parties` is misspelled doesn't pass for a nonpartisan one" {
+  expect read_with(`"parties": ["DEM"],`, `"party": ["DEM"],`) fails Malformed { .. }
+}
+
 test "a previous plan with a missing or unknown field is refused" {
   expect read_plan(`{"styles": [], "without_ballot": [], "next_number": 3}`).next_number == 3
   expect read_plan(

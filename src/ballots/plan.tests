@@ -1,7 +1,9 @@
 import random
 import ./coverage { Division }
 import ./election { Candidate, Contest, Jurisdiction }
-import ./helpers { Spelling, areas, contest, election_of, naming_all, retyped, words }
+import ./helpers {
+  Spelling, areas, contest, election_of, naming_all, partisan, primary_of, retyped, words,
+}
 import ./rotation { PlaceKind, Rotation }
 
 fn small_map() -> Geography {
@@ -114,6 +116,52 @@ test "an id, a title or a name in which nothing shows is refused" (seed: u64) {
     Contest { ..good, candidates: [Candidate { name: nothing }] },
   )
   expect small_plan(election_of([blank])) fails Refused { problems: [:blank_text(_)] }
+}
+
+test "two parties are refused just when they look the same, whatever their case" (
+  first: Spelling,
+  second: Spelling,
+  seed: u64,
+) {
+  var rng = random.new(seed)
+  ids = [retyped(first.text, edit rng), retyped(second.text, edit rng).upper_ascii()]
+  election = primary_of(ids, [contest("mayor", "city", "A")])
+
+  // A set has the very same id only once.
+  if first == second and ids[0] != ids[1] {
+    expect small_plan(election) fails Refused { problems: [:similar_party(party, group)] }
+      and [group, party] == ids
+  } else {
+    expect small_plan(election) succeeds
+  }
+}
+
+test "a party that looks blank, or like unaffiliated, is refused" (seed: u64) {
+  var rng = random.new(seed)
+  expect small_plan(primary_of([retyped(" ", edit rng)], [])) fails Refused {
+    problems: [:blank_party(_)],
+  }
+
+  expect small_plan(primary_of([retyped("unAffiliated", edit rng)], [])) fails Refused {
+    problems: [:similar_party(_, "unaffiliated")],
+  }
+}
+
+test "problems with parties are of the first round" {
+  // Nobody votes on the dam, but that's for the second round.
+  election = primary_of(words("DEM dem"), [
+    contest("dam", "", ""),
+    partisan(contest("mayor", "twon", "A"), "REP"),
+    partisan(contest("clerk", "city", "A"), ""),
+  ])
+  expect small_plan(election) fails Refused {
+    problems: [
+      :unknown_district(_, "twon"),
+      :similar_party("dem", "DEM"),
+      :unknown_party("mayor", "REP"),
+      :no_parties("clerk"),
+    ],
+  }
 }
 
 // These are in the usual order. Each is the id of a district, and of a precinct too.

@@ -27,6 +27,11 @@ pub type Problem =
   | no_district_in_order(jurisdiction: Text, place: Place)
   | districts_in_order_overlap(jurisdiction: Text, districts: List<Text>, place: Place)
   | damaged_numbering(number: Int)
+  | blank_party(party: Text)
+  | similar_party(party: Text, group: Text)
+  | unknown_party(contest: Text, party: Text)
+  | names_unaffiliated(contest: Text)
+  | no_parties(contest: Text)
 
 // A part of the election's definition, with its id if it has one.
 pub type Part = division(Text) | jurisdiction(Text) | contest(Text) | other_districts
@@ -72,6 +77,14 @@ pub Problem is Shown {
       :districts_in_order_overlap(jurisdiction, districts, place) =>
         "overlap: districts {districts.join(", ")} in the rotation of {jurisdiction} share {place}"
       :damaged_numbering(number) => "the previous plan is damaged: its number {number} is out of range, or it or its ballot is repeated"
+      :blank_party(party) => "party \"{party}\" is blank"
+      :similar_party(party, group) => "party \"{party}\" looks the same as the group \"{group}\""
+      :unknown_party(contest, party) =>
+        "contest {contest} names party \"{party}\", which the election doesn't list"
+      :names_unaffiliated(contest) =>
+        "contest {contest} can't name unaffiliated, whose voters get only the nonpartisan contests"
+      :no_parties(contest) =>
+        "contest {contest} has an empty list of parties, so it would be on no ballot"
     }
   }
 }
