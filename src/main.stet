@@ -46,7 +46,7 @@ fn run(options: Options) -> Text {
   plan = generate(election, map, previous)
   match options.format {
     :text => report.as_text(plan)
-    :csv => report.as_csv(plan)
+    :csv => report.as_csv(plan, election.is_primary())
     :json => report.as_json(plan)
   }
 }

@@ -270,6 +270,253 @@ test "a division or a rotation is enough to name a district" with scenarios {
   })
 }
 
+const dem_governor: Str = `{"id": "gov-d", "title": "Governor", "jurisdiction": "county", "districts": ["county"], "parties": ["DEM"], "candidates": [{"name": "Ann Lee"}, {"name": "Bo Diaz"}]}`
+
+const rep_governor: Str = `{"id": "gov-r", "title": "Governor", "jurisdiction": "county", "districts": ["county"], "parties": ["REP"], "candidates": [{"name": "Cy Park"}, {"name": "Di Ross"}, {"name": "Ed Wu"}]}`
+
+const judge: Str = `{"id": "judge", "title": "Judge", "jurisdiction": "county", "districts": ["county"], "candidates": [{"name": "Flo Kim"}, {"name": "Gus Orr"}]}`
+
+const committee: Str = `{"id": "committee", "title": "Party Committee", "jurisdiction": "county", "districts": ["school"], "parties": ["DEM"], "candidates": [{"name": "Hal Fox"}]}`
+
+const senate: Str = `{"id": "senate-r", "title": "State Senate", "jurisdiction": "county", "districts": ["school"], "parties": ["REP"], "candidates": [{"name": "Ida Roy"}]}`
+
+fn write_primary(parties: Str, contests: [Str], rules: Str = "\{}") {
+  write_county_map("school,202\n")
+  write_county_election("\"parties\": {parties},", rules, contests)
+}
+
+test "each group of a primary gets its own contests, rotated as anyone's are" with scenarios {
+  with_example(() => {
+    write_primary(
+      `["REP", "DEM"]`,
+      [dem_governor, judge, rep_governor, bond],
+      `{"rotation": {"by": "precinct", "order": ["P1", "P2"]}}`,
+    )
+    expect run_command("e p d") == CommandResult {
+      stdout: """
+        9 styles for 3 splits
+
+        Style 1
+          Split P1.1 (2 units in county) for REP
+          Judge [judge]: Flo Kim / Gus Orr
+          Governor [gov-r]: Cy Park / Di Ross / Ed Wu
+
+        Style 2
+          Split P1.1 (2 units in county) for DEM
+          Governor [gov-d]: Ann Lee / Bo Diaz
+          Judge [judge]: Flo Kim / Gus Orr
+
+        Style 3
+          Split P1.1 (2 units in county) for unaffiliated
+          Judge [judge]: Flo Kim / Gus Orr
+
+        Style 4
+          Split P2.1 (1 unit in county) for REP
+          Judge [judge]: Gus Orr / Flo Kim
+          Governor [gov-r]: Di Ross / Ed Wu / Cy Park
+
+        Style 5
+          Split P2.1 (1 unit in county) for DEM
+          Governor [gov-d]: Bo Diaz / Ann Lee
+          Judge [judge]: Gus Orr / Flo Kim
+
+        Style 6
+          Split P2.1 (1 unit in county) for unaffiliated
+          Judge [judge]: Gus Orr / Flo Kim
+
+        Style 7
+          Split P2.2 (1 unit in county, school) for REP
+          Judge [judge]: Gus Orr / Flo Kim
+          Governor [gov-r]: Di Ross / Ed Wu / Cy Park
+          School Bond [bond]
+
+        Style 8
+          Split P2.2 (1 unit in county, school) for DEM
+          Governor [gov-d]: Bo Diaz / Ann Lee
+          Judge [judge]: Gus Orr / Flo Kim
+          School Bond [bond]
+
+        Style 9
+          Split P2.2 (1 unit in county, school) for unaffiliated
+          Judge [judge]: Gus Orr / Flo Kim
+          School Bond [bond]
+
+        """,
+    }
+  })
+}
+
+test "a primary's CSV has a row for each unit and group, with a ballot or without" with scenarios {
+  with_example(() => {
+    write_primary(`["REP", "LIB", "DEM"]`, [dem_governor, bond, rep_governor])
+    expect run_command("e p d --format csv") == CommandResult {
+      stdout: """
+        unit,precinct,split,party,style
+        101,P1,P1.1,REP,1
+        102,P1,P1.1,REP,1
+        201,P2,P2.1,REP,1
+        101,P1,P1.1,DEM,2
+        102,P1,P1.1,DEM,2
+        201,P2,P2.1,DEM,2
+        202,P2,P2.2,REP,3
+        202,P2,P2.2,LIB,4
+        202,P2,P2.2,unaffiliated,4
+        202,P2,P2.2,DEM,5
+        101,P1,P1.1,LIB,
+        101,P1,P1.1,unaffiliated,
+        102,P1,P1.1,LIB,
+        102,P1,P1.1,unaffiliated,
+        201,P2,P2.1,LIB,
+        201,P2,P2.1,unaffiliated,
+
+        """,
+    }
+  })
+}
+
+test "groups whose ballots match share a style, in one split or across splits" with scenarios {
+  with_example(() => {
+    shared_governor = dem_governor.replace(`["DEM"]`, `["DEM-crossover", "DEM"]`)
+    write_primary(`["DEM", "DEM-crossover", "REP"]`, [shared_governor, committee, senate])
+    expect run_command("e p d") == CommandResult {
+      stdout: """
+        3 styles for 3 splits
+
+        Style 1
+          Split P1.1 (2 units in county) for DEM, DEM-crossover
+          Split P2.1 (1 unit in county) for DEM, DEM-crossover
+          Split P2.2 (1 unit in county, school) for DEM-crossover
+          Governor [gov-d]: Ann Lee / Bo Diaz
+
+        Style 2
+          Split P2.2 (1 unit in county, school) for DEM
+          Governor [gov-d]: Ann Lee / Bo Diaz
+          Party Committee [committee]: Hal Fox
+
+        Style 3
+          Split P2.2 (1 unit in county, school) for REP
+          State Senate [senate-r]: Ida Roy
+
+        No ballot
+          Split P1.1 (2 units in county) for REP, unaffiliated
+          Split P2.1 (1 unit in county) for REP, unaffiliated
+          Split P2.2 (1 unit in county, school) for unaffiliated
+
+        """,
+    }
+  })
+}
+
+test "in a primary's JSON, each listed split ends with its groups" with scenarios {
+  with_example(() => {
+    write_primary(`["DEM", "LIB"]`, [dem_governor])
+    write_file("p", "precinct,unit\nP1,101\n")
+    write_file("d", "district,unit\ncounty,101\n")
+    expected = `{"styles":[{"number":1,"ballot":[{"id":"gov-d","title":"Governor","candidates":["Ann Lee","Bo Diaz"]}],"splits":[{"precinct":"P1","number":1,"districts":["county"],"units":["101"],"parties":["DEM"]}]}],"without_ballot":[{"precinct":"P1","number":1,"districts":["county"],"units":["101"],"parties":["LIB","unaffiliated"]}],"next_number":2}`
+    expect run_command("e p d --format json")
+      == CommandResult { stdout: "{json.pretty(expected)}\n" }
+  })
+}
+
+test "a plan that was saved before primaries keeps its numbers in one" with scenarios {
+  with_example(() => {
+    write_primary(`["DEM"]`, [dem_governor, judge, bond])
+    write_file(
+      "first",
+      `{"styles": [{"number": 1, "ballot": [{"id": "judge", "title": "Judge", "candidates": ["Flo Kim", "Gus Orr"]}], "splits": [{"precinct": "P1", "number": 1, "districts": ["county"], "units": ["101", "102"]}, {"precinct": "P2", "number": 1, "districts": ["county"], "units": ["201"]}]}, {"number": 2, "ballot": [{"id": "judge", "title": "Judge", "candidates": ["Flo Kim", "Gus Orr"]}, {"id": "bond", "title": "School Bond", "candidates": []}], "splits": [{"precinct": "P2", "number": 2, "districts": ["county", "school"], "units": ["202"]}]}], "without_ballot": [], "next_number": 3}`,
+    )
+    expect run_command("e p d --previous first") == CommandResult {
+      stdout: """
+        4 styles for 3 splits
+
+        Style 1
+          Split P1.1 (2 units in county) for unaffiliated
+          Split P2.1 (1 unit in county) for unaffiliated
+          Judge [judge]: Flo Kim / Gus Orr
+
+        Style 2
+          Split P2.2 (1 unit in county, school) for unaffiliated
+          Judge [judge]: Flo Kim / Gus Orr
+          School Bond [bond]
+
+        Style 3
+          Split P1.1 (2 units in county) for DEM
+          Split P2.1 (1 unit in county) for DEM
+          Governor [gov-d]: Ann Lee / Bo Diaz
+          Judge [judge]: Flo Kim / Gus Orr
+
+        Style 4
+          Split P2.2 (1 unit in county, school) for DEM
+          Governor [gov-d]: Ann Lee / Bo Diaz
+          Judge [judge]: Flo Kim / Gus Orr
+          School Bond [bond]
+
+        """,
+    }
+  })
+}
+
+test "a primary's unchanged ballots keep their numbers when the party order changes"
+    with scenarios {
+  with_example(() => {
+    write_primary(`["DEM", "REP"]`, [dem_governor, rep_governor, bond])
+    write_file("first", run_command("e p d --format json").stdout)
+    write_primary(`["REP", "DEM"]`, [
+      dem_governor,
+      rep_governor.replace(`, {"name": "Ed Wu"}`, ""),
+      bond,
+    ])
+    expect run_command("e p d --format csv --previous first") == CommandResult {
+      stdout: """
+        unit,precinct,split,party,style
+        101,P1,P1.1,DEM,1
+        102,P1,P1.1,DEM,1
+        201,P2,P2.1,DEM,1
+        202,P2,P2.2,DEM,3
+        202,P2,P2.2,unaffiliated,5
+        101,P1,P1.1,REP,6
+        102,P1,P1.1,REP,6
+        201,P2,P2.1,REP,6
+        202,P2,P2.2,REP,7
+        101,P1,P1.1,unaffiliated,
+        102,P1,P1.1,unaffiliated,
+        201,P2,P2.1,unaffiliated,
+
+        """,
+    }
+  })
+}
+
+test "a misspelled party is refused, and so is one that looks like unaffiliated" with scenarios {
+  with_example(() => {
+    write_primary(`["DEM", "REP"]`, [dem_governor.replace("DEM", "Dem"), rep_governor, bond])
+    expect run_command("e p d")
+      == refusal(`contest gov-d names party "Dem", which the election doesn't list`)
+    write_primary(`["DEM", "Unaffiliated"]`, [dem_governor, bond])
+    expect run_command("e p d")
+      == refusal(`party "Unaffiliated" looks the same as the group "unaffiliated"`)
+  })
+}
+
+test "an election whose list of parties is empty isn't a primary" with scenarios {
+  command = "e p d --format {each(Format.all).name}"
+  with_example(() => {
+    expected = run_command(command).stdout
+    write_file("e", election.replace(`"divisions"`, `"parties": [], "divisions"`))
+    expect run_command(command) == CommandResult { stdout: expected }
+  })
+}
+
+test "a primary's CSV has its party column even if the map is empty" with scenarios {
+  with_example(() => {
+    write_primary(`["DEM"]`, [])
+    write_file("p", "precinct,unit\n")
+    write_file("d", "district,unit\n")
+    expect run_command("e p d --format csv")
+      == CommandResult { stdout: "unit,precinct,split,party,style\n" }
+  })
+}
+
 test "a file that can't be read is named" with scenarios {
   with_example(() => {
     expect run_command("e p x")

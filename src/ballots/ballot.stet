@@ -60,7 +60,7 @@ pub spec fn can_lay_out(contest: Contest, election: Election, splits: [Split]) -
     }
 }
 
-// Returns a ballot for each split of the index, in the same order.
+// Returns a ballot for each split of the index, in the same order, with every party's contests.
 internal fn ballots_for(election: Election, index: SplitIndex) -> List<Ballot> fails Refused {
   proved require election.repeats_no_place()
   claim succeeds

@@ -42,6 +42,16 @@ pub Contest is Json { null_is_none = false }
 // A sort name, such as "Lee, Ann", is only needed where the jurisdiction sorts names.
 pub data Candidate { name: Text, sort_name: Text? = none }
 
+pub fn Election.is_primary(self) -> Bool { not @parties.is_empty() }
+
+// Returns the groups of voters in party order. Outside a primary, everyone is unaffiliated.
+pub fn Election.groups(self) -> List<Text> { @parties.keys() + [unaffiliated] }
+
+pub fn Contest.is_for(self, group: Text) -> Bool {
+  parties = @parties else return true
+  parties.has(group)
+}
+
 pub fn Contest.names(self) -> List<Text> {
   claim result.size == @candidates.size
   claim every at, candidate in @candidates { result[at] == candidate.name }

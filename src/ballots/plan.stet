@@ -9,6 +9,7 @@ import ./coverage { covers, overlap_nowhere, precinct_problems, precincts_tile }
 import ./election { Election }
 import ./geography { Geography, Split }
 import ./numbering { Numbering }
+import ./primary { list_by_group }
 import ./problems { Refused }
 import ./split_index { SplitIndex }
 
@@ -17,7 +18,7 @@ pub data Style { number: Int, ballot: Ballot, splits: List<Split> }
 
 pub data Plan {
   styles: List<Style>,          // These are in order of number.
-  without_ballot: List<Split>,  // These have no contest in this election.
+  without_ballot: List<Split>,  // These have no contest, or none for the groups they're listed for.
   next_number: Int,             // No run has used this number, or a higher one.
 }
 
@@ -157,7 +158,10 @@ pub fn generate(election: Election, map: Geography, previous: Numbering = Number
 
   index = SplitIndex(map.splits())
   check_input(election, map, index)
-  into_styles(index.splits, ballots_for(election, index), previous)
+  full_ballots = ballots_for(election, index)
+  if not election.is_primary() { return into_styles(index.splits, full_ballots, previous) }
+  (listings, ballots) = list_by_group(election, index.splits, full_ballots)
+  into_styles(listings, ballots, previous)
 }
 
 fn check_input(election: Election, map: Geography, index: SplitIndex) fails Refused {
