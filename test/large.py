@@ -2,11 +2,14 @@
 """Runs the built program, $PROGRAM, on a map the size of a very large county, and checks the ballot
 of every unit. The map is a square grid, and an argument sets its side: 720 is about a large state."""
 import csv
+import gc
 import json
 import os
 import subprocess
 import sys
 import time
+
+gc.disable()  # Nothing here has cycles, and looking for them takes much of the time.
 
 side = int(sys.argv[1]) if len(sys.argv) > 1 else 300
 units = [(x, y) for x in range(side) for y in range(side)]
@@ -52,9 +55,10 @@ contests = [{"id": f"{district}/{seat}", "title": "Office", "jurisdiction": "cou
             for at, district in enumerate(precincts_in) for seat in range(15 if district == "county-0-0" else 1)]
 divisions = {city: {"area": city, "districts": sorted(wards)} for city, wards in wards_in.items()}
 divisions["congress"] = {"districts": [name for name in precincts_in if name.startswith("congress")]}
+election = {"divisions": divisions, "contests": contests,
+            "jurisdictions": {"county": {"rotation": {"by": "precinct", "order": order}}}}
 with open("election.json", "w") as file:
-    json.dump({"divisions": divisions, "contests": contests,
-               "jurisdictions": {"county": {"rotation": {"by": "precinct", "order": order}}}}, file)
+    json.dump(election, file)
 write_areas("precincts.csv", "precinct", ((precinct_of(x, y), x, y) for x, y in units))
 write_areas("districts.csv", "district", ((name, x, y) for x, y in units for name in districts_of(x, y)))
 
@@ -84,15 +88,51 @@ contests_in = {}
 for at, contest in enumerate(contests):
     contests_in.setdefault(contest["districts"][0], []).append(at)
 
-for x, y in units:
+
+def full_ballot(x, y):
     expected = []
     for at in sorted(at for district in districts_of(x, y) for at in contests_in[district]):
         names = [candidate["name"] for candidate in contests[at]["candidates"]]
         top = turns[contests[at]["districts"][0]][precinct_of(x, y)] % len(names)
         expected.append((contests[at]["id"], names[top:] + names[:top]))
-    assert ballots[style_of[f"{x}-{y}"]] == expected, (x, y)
+    return expected
 
-assert run("--format", "text").stdout.startswith(f"{len(ballots):,} styles for ")
+
+for x, y in units:
+    assert ballots[style_of[f"{x}-{y}"]] == full_ballot(x, y), (x, y)
+
+split_count = len({row["split"] for row in rows})
+heading = "{:,} styles for {:,} splits\n"
+assert run("--format", "text").stdout.startswith(heading.format(len(ballots), split_count))
+
+# Run it again as a primary. DEM has every party contest, so its ballots keep their numbers, and LIB has none.
+for at, contest in enumerate(contests):
+    if at % 3:
+        contest["parties"] = ["DEM", "REP"][:at % 3]
+with open("election.json", "w") as file:
+    json.dump({**election, "parties": ["REP", "LIB", "DEM"]}, file)
+groups = ["REP", "LIB", "DEM", "unaffiliated"]
+groups_of = {contest["id"]: contest.get("parties", groups) for contest in contests}
+
+primary = run("--format", "json", "--previous", "first.json")
+with open("primary.json", "w") as file:
+    file.write(primary.stdout)
+ballots = {style["number"]: [(contest["id"], contest["candidates"]) for contest in style["ballot"]]
+           for style in json.loads(primary.stdout)["styles"]}
+assert len({repr(ballot) for ballot in ballots.values()}) == len(ballots)
+print(f"{len(groups)} groups, {len(ballots)} styles")
+
+rows = list(csv.DictReader(run("--format", "csv", "--previous", "primary.json").stdout.splitlines()))
+group_style = {(row["unit"], row["party"]): int(row["style"]) for row in rows}
+assert len(rows) == len(group_style) == len(units) * len(groups)
+for x, y in units:
+    full = full_ballot(x, y)
+    assert group_style[f"{x}-{y}", "DEM"] == style_of[f"{x}-{y}"], (x, y)
+    for group in groups:
+        own = [contest for contest in full if group in groups_of[contest[0]]]
+        assert ballots[group_style[f"{x}-{y}", group]] == own, (x, y, group)
+
+assert run("--format", "text").stdout.startswith(heading.format(len(ballots), split_count))
 
 # One wrong row among them all stops the run.
 with open("districts.csv", "a") as file:

@@ -5,10 +5,10 @@ import random
 import ./ballot { Ballot, BallotContest }
 import ./coverage { Division }
 import ./election { Candidate, Contest, Election, Jurisdiction }
-import ./geography { Areas, Geography }
+import ./geography { Areas, Geography, Split }
 import ./input
 import ./numbering { Numbering }
-import ./plan { Plan, generate }
+import ./plan { Plan, UnknownGroup, generate }
 import ./problems { Refused }
 import ./report
 import ./rotation { Count, Rotation }
@@ -374,4 +374,130 @@ test "a rotation is refused just when it repeats a place, or has a voter at none
   } else {
     expect generate(election, map_of(units, 0)) fails Refused { .. }
   }
+}
+
+type Party = rep | dem | lib
+
+// The race is for those of `parties` that the election lists. With none left, it's nonpartisan.
+data PartyRace { race: Race, parties: (Party?, Party?) }
+
+// With no parties, it isn't a primary.
+data Primary { listed: List<Party>, races: List<PartyRace> }
+
+fn Primary.parties(self) -> List<Text> { Set.of(@listed).keys().map(party => "{party.name}") }
+
+fn Primary.parties_of(self, at: Int) -> List<Text> {
+  (first, second) = @races[at].parties
+  [first, second]
+    .filter_map(party => party)
+    .filter(party => @listed.has(party))
+    .map(party => "{party.name}")
+}
+
+fn Primary.election(self) -> Election {
+  var election = election_of(@races.map(entry => entry.race))
+  election.parties = Set.of(@parties())
+  for at in 0..@races.size {
+    if not @parties_of(at).is_empty() { election.contests[at].parties = Set.of(@parties_of(at)) }
+  }
+
+  election
+}
+
+fn Primary.ballot(self, unit: Unit, group: Text, units: [Unit]) -> Ballot {
+  var ballot = Ballot()
+  for at, entry in @races {
+    if votes_on(unit, entry.race) and (@parties_of(at).is_empty() or @parties_of(at).has(group)) {
+      candidates = model_names(unit, entry.race, units)
+      ballot.push(BallotContest { id: "c{at}", title: "Office", candidates })
+    }
+  }
+
+  ballot
+}
+
+// Goes by precinct, then split, then party order. Returns each unit's and group's style, and gives
+// each ballot that `numbers` lacks the next number.
+fn Primary.styles(
+  self,
+  units: [Unit],
+  edit numbers: Map<Ballot, Int>,
+  edit next: Int,
+) -> Map<(Text, Text), Int?> {
+  var styles = Map<(Text, Text), Int?>(), in_use = Set<Ballot>()
+  for at in List
+      .filled_by(units.size, at => at)
+      .sorted_by(at => (Int(units[at].precincts[0]), "{at}")) {
+    for group in @parties() + ["unaffiliated"] {
+      ballot = @ballot(units[at], group, units)
+      if not ballot.is_empty() and not numbers.has(ballot) {
+        numbers[ballot] = next
+        next += 1
+      }
+
+      styles[("{at}", group)] = numbers.get(ballot)
+      in_use.add(ballot)
+    }
+  }
+
+  numbers.retain((ballot, _) => in_use.has(ballot))
+  styles
+}
+
+test "over saved runs, primaries or not, each unit and group gets the model's ballot and number" (
+  extra: List<SoundUnit>,
+  first: Primary,
+  later: [(List<Party>, PartyRace?); 2],
+) {
+  units = units_of(extra)
+  var primary = first, previous = Numbering(), numbers = Map<Ballot, Int>(), next = 1
+  for run in 0..3 {
+    // The same races come back with other parties, so that ballots pass from group to group.
+    if run > 0 {
+      (listed, added) = later[run - 1]
+      primary.listed = listed
+      if added is some(race) { primary.races.push(race) }
+    }
+
+    plan = generate(primary.election(), map_of(units, 0), previous)
+    styles = primary.styles(units, edit numbers, edit next)
+    expect Map.of(plan.styles, style => (style.ballot, style.number)) == numbers
+    expect plan.styles.size == numbers.size and plan.next_number == next
+    for (unit, group), number in styles { expect plan.style_for(unit, group)?.number == number }
+    if not primary.listed.is_empty() {
+      rows = csv.rows(report.as_csv(plan), ',')[1..]
+      expect rows.size == styles.size
+      expect Map.of(rows, row => ((row[0], row[3]), row[4].to_int())) == styles
+      expect plan.style_for("0") fails UnknownGroup { .. }
+    }
+
+    saved = input.read_plan(report.as_json(plan))
+    expect saved == plan
+    previous = Numbering.of(saved)
+  }
+}
+
+test "a primary lists a split once under each of its styles, with its groups in party order" (
+  extra: List<SoundUnit>,
+  party: Party,
+  drawn: Primary,
+  seed: u64,
+) {
+  units = units_of(extra)
+  primary = Primary { ..drawn, listed: drawn.listed + [party] }
+  plan = generate(primary.election(), map_of(units, seed))
+  splits = generate(election_of([]), map_of(units, 0)).without_ballot
+  sections =
+    plan.styles.map(style => (style.ballot, style.splits)) + [(Ballot(), plan.without_ballot)]
+  for (ballot, listings) in sections {
+    expect listings == splits.filter_map(split => {
+      unit = units[split.units[0].to_int() else panic("a unit's id is its position")]
+      groups = (primary.parties() + ["unaffiliated"]).filter(
+        group => primary.ballot(unit, group, units) == ballot
+      )
+      if groups.is_empty() { none } else { some(Split { ..split, parties: groups }) }
+    })
+  }
+
+  expect report.as_text(plan).lines()[0].ends_with(" for {Set.of(units).size} splits")
 }
