@@ -45,7 +45,21 @@ pub data Candidate { name: Text, sort_name: Text? = none }
 pub fn Election.is_primary(self) -> Bool { not @parties.is_empty() }
 
 // Returns the groups of voters in party order. Outside a primary, everyone is unaffiliated.
-pub fn Election.groups(self) -> List<Text> { @parties.keys() + [unaffiliated] }
+pub fn Election.groups(self) -> List<Text> {
+  claim every group: Text { result.has(group) == @has_group(group) }
+  claim result.size == @parties.size + 1
+
+  @parties.keys() + [unaffiliated]
+}
+
+pub spec fn Election.has_group(self, group: Text) -> Bool {
+  group == unaffiliated or @parties.has(group)
+}
+
+// The nonpartisan contests and those of the group's party, in the election's order.
+pub spec fn Election.contests_for(self, group: Text) -> List<Contest> {
+  @contests.filter(contest => contest.is_for(group))
+}
 
 pub fn Contest.is_for(self, group: Text) -> Bool {
   parties = @parties else return true
@@ -170,7 +184,16 @@ fn party_problems(parties: [Text]) -> List<Problem> {
 
   var problems = List<Problem>(), by_key = Map<Text, Text>()
   by_key[name_key(unaffiliated)] = unaffiliated
-  for party in parties {
+  for done, party in parties {
+    invariant problems.is_empty() == are_told_apart(parties[..done])
+    invariant if problems.is_empty() {
+      every key: Text {
+        by_key.has(key)
+          == (key == name_key(unaffiliated)
+            or any other in parties[..done] { name_key(other) == key })
+      }
+    }
+
     if looks_blank(party) {
       problems.push(:blank_party(party))
     } else if by_key.get(name_key(party)) is some(first) {

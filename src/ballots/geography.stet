@@ -30,6 +30,9 @@ pub fn Split.is_for(self, group: Text?) -> Bool {
 
 pub fn Split.lists(self, unit: Text, group: Text?) -> Bool { @is_for(group) and @units.has(unit) }
 
+// The split as the map has it, whichever groups it's listed for.
+pub spec fn Split.whole(self) -> Split { Split { ..self, parties: none } }
+
 // Splits aren't printed when there's a problem, so a message names the units instead.
 internal fn Split.place(self) -> Place { Place { precinct: @precinct, units: @units } }
 
@@ -82,6 +85,7 @@ pub fn Geography.splits(self) -> List<Split> {
   claim every split in result { split.lists_units_once() }
   claim every split in result { split.districts.all_distinct(id => id) }
   claim are_all_apart(result)
+  claim every split in result { split.parties is none }
 
   districts_of = areas_by_unit(@districts)
   precincts = ids_in_order(@precincts)
@@ -107,7 +111,7 @@ pub fn Geography.splits(self) -> List<Split> {
 
 fn split_precinct(precinct: Text, units: Set<Text>, districts_of: AreasByUnit) -> List<Split> {
   proved require has_one_order(districts_of)
-  claim every split in result { split.lists_units_once() }
+  claim every split in result { split.lists_units_once() and split.parties is none }
   claim are_all_apart(result)
   claim every split in result {
     split.precinct == precinct and every unit in split.units {

@@ -9,7 +9,7 @@ import ./coverage { covers, overlap_nowhere, precinct_problems, precincts_tile }
 import ./election { Election }
 import ./geography { Geography, Split }
 import ./numbering { Numbering }
-import ./primary { list_by_group }
+import ./primary { is_listed_well, list_by_group, splits_for }
 import ./problems { Refused }
 import ./split_index { SplitIndex }
 
@@ -107,24 +107,32 @@ pub fn generate(election: Election, map: Geography, previous: Numbering = Number
   // Only a sound election gets styles, and it always does, unless the numbers have run out.
   claim if succeeds { is_sound(election, map, map.splits()) }
   claim if is_sound(election, map, map.splits())
-      and previous.next + map.splits().size <= Int.max_value() {
+      and previous.next + map.splits().size * (election.parties.size + 1) <= Int.max_value() {
     succeeds
   }
 
   // Each voter is in a split of their own precinct and districts, which gets the right ballot.
   claim if succeeds {
-    every split in map.splits() { result.has_split(split) }
-  }
-
-  claim if succeeds {
     result.every_split(
       (split, ballot) => map.agrees_with(split)
-        and is_ballot_for(ballot, split, election.contests, election, map.splits())
+        and is_listed_well(split, ballot, election, map.splits())
     )
   }
 
-  // The plan lists each of the map's splits once, and no others.
-  claim if succeeds { is_permutation(result.splits(), map.splits()) }
+  // For each group, the plan lists each of the map's splits once, and no others.
+  claim if succeeds {
+    every group: Text {
+      if election.has_group(group) {
+        is_permutation(splits_for(group, result.splits()), map.splits())
+      }
+    }
+  }
+
+  // Outside a primary, it lists just the map's splits, which are for everyone.
+  claim if succeeds and not election.is_primary() {
+    is_permutation(result.splits(), map.splits())
+      and every split in map.splits() { result.has_split(split) }
+  }
 
   // Every style has a contest, and a split that votes on it.
   claim if succeeds {
@@ -158,10 +166,10 @@ pub fn generate(election: Election, map: Geography, previous: Numbering = Number
 
   index = SplitIndex(map.splits())
   check_input(election, map, index)
-  full_ballots = ballots_for(election, index)
-  if not election.is_primary() { return into_styles(index.splits, full_ballots, previous) }
-  (listings, ballots) = list_by_group(election, index.splits, full_ballots)
-  into_styles(listings, ballots, previous)
+  (listings, ballots) = list_by_group(election, index.splits, ballots_for(election, index))
+  plan = into_styles(listings, ballots, previous)
+  proof order_keeps_groups(plan.splits(), listings)
+  plan
 }
 
 fn check_input(election: Election, map: Geography, index: SplitIndex) fails Refused {

@@ -47,3 +47,17 @@ proof fn sum_without_empty_ballot(ballots: [Ballot], weight: fn(Ballot) -> Int) 
     sum_without_empty_ballot(ballots[..ballots.size - 1], weight)
   }
 }
+
+proof fn order_keeps_groups(sorted: [Split], listings: [Split]) {
+  require is_permutation(sorted, listings)
+  claim every group: Text {
+    is_permutation(splits_for(group, sorted), splits_for(group, listings))
+  } by {
+    permutation_filter(sorted, listings, split => split.is_for(group))
+    permutation_map(
+      sorted.filter(split => split.is_for(group)),
+      listings.filter(split => split.is_for(group)),
+      split => split.whole(),
+    )
+  }
+}

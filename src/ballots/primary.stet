@@ -1,41 +1,219 @@
 // Divides each split's ballot among the groups of a primary. The names have been put in order by
 // then, as if every contest were nonpartisan, so party can't affect rotation.
-import ./ballot { Ballot }
-import ./election { Election }
+pub module
+
+import ./ballot { Ballot, BallotContest, is_ballot_for, shows }
+import ./election { Contest, Election, unaffiliated }
 import ./geography { Split }
 
-// The ids of each group's contests, with the groups in party order.
-type ContestIds = Map<Text, Set<Text>>
+// The splits that are listed for the group, as many times as they are.
+pub spec fn splits_for(group: Text, listings: [Split]) -> List<Split> {
+  listings.filter(split => split.is_for(group)).map(split => split.whole())
+}
+
+// The listing is of one of `splits`. It has groups just in a primary, and the ballot is right for
+// each of them.
+pub spec fn is_listed_well(
+  listing: Split,
+  ballot: [BallotContest],
+  election: Election,
+  splits: [Split],
+) -> Bool {
+  splits.has(listing.whole()) and match listing.parties {
+    none => not election.is_primary()
+      and is_ballot_for(ballot, listing, election.contests, election, splits)
+    some(groups) => election.is_primary()
+      and not groups.is_empty()
+      and groups.all_distinct(group => group)
+      and every group in groups {
+        election.has_group(group)
+          and is_ballot_for(ballot, listing.whole(), election.contests_for(group), election, splits)
+      }
+  }
+}
 
 // Takes the ballot that each split would have if it got every party's contests. Lists the split
 // once for each ballot that any of its groups gets, and returns those listings with their ballots.
-pub fn list_by_group(
+internal fn list_by_group(
   election: Election,
   splits: [Split],
-  full_ballots: [Ballot],
+  take full_ballots: List<Ballot>,
 ) -> (List<Split>, List<Ballot>) {
   proved require splits.size == full_ballots.size
+  proved require election.contests.all_distinct(contest => contest.id)
+  proved require not election.parties.has(unaffiliated)
+  proved require every at, split in splits {
+    split.parties is none
+      and is_ballot_for(full_ballots[at], split, election.contests, election, splits)
+  }
 
+  claim result.0.size == result.1.size
+  claim result.0.size <= splits.size * (election.parties.size + 1)
+  claim every at, listing in result.0 { is_listed_well(listing, result.1[at], election, splits) }
+  claim every group: Text {
+    if election.has_group(group) { splits_for(group, result.0) == splits }
+  }
+
+  claim if not election.is_primary() { result.0 == splits }
+
+  if not election.is_primary() { return (splits, full_ballots) }
   ids = contest_ids(election)
   var listings = List<Split>(), ballots = List<Ballot>()
-  for at, split in splits {
-    for ballot, groups in groups_by_ballot(full_ballots[at], ids) {
-      listings.push(Split { ..split, parties: groups })
-      ballots.push(ballot)
+  for done, split in splits {
+    invariant listings.size == ballots.size and listings.size <= done * (election.parties.size + 1)
+    invariant every at, listing in listings {
+      is_listed_well(listing, ballots[at], election, splits)
     }
+
+    invariant every group: Text {
+      if election.has_group(group) { splits_for(group, listings) == splits[..done] }
+    }
+
+    (own_listings, own_ballots) = list_split(split, full_ballots[done], ids)
+    proof ballots_suit_groups(split, full_ballots[done], ids, election, splits)
+    proof joining_keeps_groups(listings, own_listings)
+    listings += own_listings
+    ballots += own_ballots
   }
 
   (listings, ballots)
 }
 
-fn contest_ids(election: Election) -> ContestIds {
-  Map.of(election.groups(), group => {
-    own = election.contests.filter(contest => contest.is_for(group))
-    (group, Set.of(own.map(contest => contest.id)))
-  })
+// The ids of each group's contests, with the groups in party order.
+type ContestIds = Map<Text, Set<Text>>
+
+spec fn has_own_ids(ids: ContestIds, election: Election) -> Bool {
+  every group, own in ids {
+    every contest in election.contests { own.has(contest.id) == contest.is_for(group) }
+  }
 }
 
-// The ballots are in the order of their first groups.
+fn contest_ids(election: Election) -> ContestIds {
+  proved require election.contests.all_distinct(contest => contest.id)
+  claim every group: Text { result.has(group) == election.has_group(group) }
+  claim result.size <= election.parties.size + 1
+  claim has_own_ids(result, election)
+
+  var ids = ContestIds()
+  for group in election.groups() {
+    own = election.contests.filter(contest => contest.is_for(group))
+    ids[group] = Set.of(own.map(contest => contest.id))
+  }
+
+  ids
+}
+
+fn only(full: Ballot, ids: Set<Text>) -> Ballot { full.filter(printed => ids.has(printed.id)) }
+
+// The listings are in the order of their first groups.
+fn list_split(split: Split, full: Ballot, ids: ContestIds) -> (List<Split>, List<Ballot>) {
+  proved require split.parties is none
+  claim result.0.size == result.1.size and result.0.size <= ids.size
+  claim every at, listing in result.0 {
+    listing.whole() == split
+      and listing.parties is some(groups)
+      and not groups.is_empty()
+      and groups.all_distinct(group => group)
+      and every group in groups { ids.has(group) and result.1[at] == only(full, ids[group]) }
+  }
+
+  claim every group, _ in ids { splits_for(group, result.0) == [split] }
+
+  entries = groups_by_ballot(full, ids).entry_list()
+  listings = entries.map(entry => Split { ..split, parties: entry.value })
+  prove every group, _ in ids { splits_for(group, listings) == [split] } by {
+    if entries.find_where(entry => entry.key == only(full, ids[group])) is some(at) {
+      listed_for_one(listings, at, group)
+    }
+  }
+
+  (listings, entries.map(entry => entry.key))
+}
+
 fn groups_by_ballot(full: Ballot, ids: ContestIds) -> Map<Ballot, List<Text>> {
-  ids.keys().group_by(group => full.filter(printed => ids[group].has(printed.id)))
+  claim result.size <= ids.size
+  claim every _, own in ids { result.has(only(full, own)) }
+  claim every ballot, groups in result {
+    not groups.is_empty() and groups.all_distinct(group => group) and every group: Text {
+      groups.has(group) == (ids.has(group) and only(full, ids[group]) == ballot)
+    }
+  }
+
+  in_order = ids.keys()
+  var by_ballot = Map<Ballot, List<Text>>()
+  for done, group in in_order {
+    invariant by_ballot.size <= done
+    invariant every earlier in in_order[..done] { by_ballot.has(only(full, ids[earlier])) }
+    invariant every ballot, groups in by_ballot {
+      not groups.is_empty() and groups.all_distinct(id => id) and every id: Text {
+        groups.has(id) == (in_order[..done].has(id) and only(full, ids[id]) == ballot)
+      }
+    }
+
+    by_ballot.get_or_insert(only(full, ids[group]), []).push(group)
+  }
+
+  by_ballot
+}
+
+proof fn listed_for_one(listings: [Split], at: Int, group: Text) {
+  require 0 <= at < listings.size
+  require every other_at, other in listings { other.is_for(group) == (other_at == at) }
+  claim splits_for(group, listings) == [listings[at].whole()]
+
+  sum_differs_at(listings, at, listing => if listing.is_for(group) { 1 } else { 0 }, _ => 0)
+  prove listings.filter(listing => listing.is_for(group)).size == 1
+}
+
+proof fn joining_keeps_groups(first: [Split], second: [Split]) {
+  claim every group: Text {
+    splits_for(group, first + second) == splits_for(group, first) + splits_for(group, second)
+  }
+}
+
+proof fn ballots_suit_groups(
+  split: Split,
+  full: Ballot,
+  ids: ContestIds,
+  election: Election,
+  splits: [Split],
+) {
+  require is_ballot_for(full, split, election.contests, election, splits),
+    has_own_ids(ids, election)
+  claim every group, own in ids {
+    is_ballot_for(
+      full.filter(printed => own.has(printed.id)),
+      split,
+      election.contests_for(group),
+      election,
+      splits,
+    )
+  } by {
+    filter_suits_group(full, split, election.contests, group, own, election, splits)
+  }
+}
+
+proof fn filter_suits_group(
+  full: [BallotContest],
+  split: Split,
+  contests: [Contest],
+  group: Text,
+  own: Set<Text>,
+  election: Election,
+  splits: [Split],
+) {
+  require is_ballot_for(full, split, contests, election, splits)
+  require every contest in contests { own.has(contest.id) == contest.is_for(group) }
+  claim is_ballot_for(
+    full.filter(printed => own.has(printed.id)),
+    split,
+    contests.filter(contest => contest.is_for(group)),
+    election,
+    splits,
+  )
+
+  if contests.last() is some(last) {
+    spec rest = if split.is_in_any(last.districts) { full[..full.size - 1] } else { full }
+    filter_suits_group(rest, split, contests[..contests.size - 1], group, own, election, splits)
+  }
 }

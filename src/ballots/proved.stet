@@ -7,38 +7,47 @@ import ./geography { Geography, Split, are_all_apart, has_split_for, lies_in }
 import ./name_order { start_is_unique }
 import ./numbering { Numbering, is_numbered_well }
 import ./plan { Plan, generate }
+import ./primary { is_listed_well, splits_for }
 
-// No voter is left out of the plan, or listed in it twice.
-pub proof fn voters_are_listed_once(election: Election, map: Geography, previous: Numbering) {
+// No voter is left out of the plan, or listed in it twice. Outside a primary, the one group is
+// everyone.
+pub proof fn voters_are_listed_once(
+  election: Election,
+  map: Geography,
+  previous: Numbering,
+  group: Text,
+) {
+  require election.has_group(group)
   claim if generate(election, map, previous) returns plan {
     every _, units in map.precincts {
-      every unit in units { times_listed(unit, plan.splits()) == 1 }
+      every unit in units { times_listed(unit, splits_for(group, plan.splits())) == 1 }
     }
   }
 
   if generate(election, map, previous) returns plan {
+    spec listed = splits_for(group, plan.splits())
     prove every precinct, units in map.precincts {
-      every unit in units { times_listed(unit, plan.splits()) == 1 }
+      every unit in units { times_listed(unit, listed) == 1 }
     } by {
       listed_once(unit, precinct, map.splits(), map)
 
       // The plan only puts the map's splits in another order.
-      permutation_sum(plan.splits(), map.splits(), split => split.units.count_of(unit))
+      permutation_sum(listed, map.splits(), split => split.units.count_of(unit))
     }
   }
 }
 
 // Two voters have the same split, by its precinct and number, just when no boundary runs between
-// them.
+// them, whatever their groups.
 pub proof fn only_boundaries_part_voters(election: Election, map: Geography, previous: Numbering) {
   claim if generate(election, map, previous) returns plan {
     every split in plan.splits() {
-      every other in plan.splits() { follow_boundaries(split, other, map) }
+      every other in plan.splits() { follow_boundaries(split.whole(), other.whole(), map) }
     }
   }
 
   if generate(election, map, previous) returns plan {
-    permutation_has_same_items(plan.splits(), map.splits())
+    prove every split in plan.splits() { map.splits().has(split.whole()) }
     prove every split in map.splits() {
       every other in map.splits() { follow_boundaries(split, other, map) }
     } by {
@@ -47,26 +56,55 @@ pub proof fn only_boundaries_part_voters(election: Election, map: Geography, pre
   }
 }
 
-// Nobody misses a contest, votes on one twice, or votes on one that isn't theirs.
+// Nobody misses a contest, votes on one twice, or votes on one that isn't theirs, such as another
+// party's.
 pub proof fn voters_get_their_contests_once(
   election: Election,
   map: Geography,
   previous: Numbering,
+  group: Text,
 ) {
   claim if generate(election, map, previous) returns plan {
     plan.every_split((split, ballot) => every unit in split.units {
-      has_own_contests_once(ballot, unit, election, map)
+      if split.is_for(group) { has_own_contests_once(ballot, unit, group, election, map) }
     })
   }
 
   if generate(election, map, previous) returns plan {
     prove every style in plan.styles {
       every split in style.splits {
-        every unit in split.units { has_own_contests_once(style.ballot, unit, election, map) }
+        every unit in split.units {
+          if split.is_for(group) {
+            has_own_contests_once(style.ballot, unit, group, election, map)
+          }
+        }
       }
     } by {
-      ballot_suits_units(style.ballot, split, election, map, map.splits())
+      listing_suits_units(style.ballot, split, group, election, map, map.splits())
     }
+
+    prove every split in plan.without_ballot {
+      every unit in split.units {
+        if split.is_for(group) { has_own_contests_once([], unit, group, election, map) }
+      }
+    } by {
+      listing_suits_units([], split, group, election, map, map.splits())
+    }
+  }
+}
+
+// In a primary, nobody is handed a ballot on a guess: a lookup only answers for one of its groups.
+pub proof fn lookups_never_guess(
+  election: Election,
+  map: Geography,
+  previous: Numbering,
+  unit: Text,
+  group: Text?,
+) {
+  require election.is_primary()
+  claim if generate(election, map, previous) returns plan
+      and plan.style_for(unit, group) returns _ {
+    group is some(id) and election.has_group(id)
   }
 }
 
@@ -86,19 +124,21 @@ pub proof fn misspelled_districts_are_refused(
   if generate(election, map, previous) returns _ { named_districts_are_on_map(election, map) }
 }
 
-// The rules leave no choice of who comes first: only one ballot is right for a split.
+// The rules leave no choice of who comes first: only one ballot is right for a split, whether
+// `contests` are all of the election's or a group's.
 pub proof fn rules_allow_one_ballot(
   ballot: [BallotContest],
   other: [BallotContest],
   split: Split,
+  contests: [Contest],
   election: Election,
   splits: [Split],
 ) {
-  require is_ballot_for(ballot, split, election.contests, election, splits)
-  require is_ballot_for(other, split, election.contests, election, splits)
+  require is_ballot_for(ballot, split, contests, election, splits)
+  require is_ballot_for(other, split, contests, election, splits)
   claim ballot == other
 
-  spec own = election.contests.filter(contest => split.is_in_any(contest.districts))
+  spec own = contests.filter(contest => split.is_in_any(contest.districts))
   prove every at, printed in ballot { printed == other[at] } by {
     rules_allow_one_printing(printed, other[at], own[at], split, election, splits)
   }
@@ -175,6 +215,7 @@ pub spec fn follow_boundaries(split: Split, other: Split, map: Geography) -> Boo
 pub spec fn has_own_contests_once(
   ballot: [BallotContest],
   unit: Text,
+  group: Text,
   election: Election,
   map: Geography,
 ) -> Bool {
@@ -183,9 +224,13 @@ pub spec fn has_own_contests_once(
       any contest in election.contests { contest.id == printed.id }
     })
     and every contest in election.contests {
-      (any printed in ballot { printed.id == contest.id })
-        == any id in contest.districts { lies_in(unit, map.districts, id) }
+      (any printed in ballot { printed.id == contest.id }) == may_vote_on(contest, unit, group, map)
     }
+}
+
+pub spec fn may_vote_on(contest: Contest, unit: Text, group: Text, map: Geography) -> Bool {
+  (any id in contest.districts { lies_in(unit, map.districts, id) })
+    and if contest.parties is some(parties) { group != "unaffiliated" and parties.has(group) }
 }
 
 pub spec fn holds_once(division: Division, unit: Text, map: Geography) -> Bool {
@@ -251,18 +296,45 @@ proof fn rules_allow_one_printing(
   }
 }
 
-proof fn ballot_suits_units(
+proof fn listing_suits_units(
   ballot: [BallotContest],
   split: Split,
+  group: Text,
   election: Election,
   map: Geography,
   splits: [Split],
 ) {
   require election.contests.all_distinct(contest => contest.id)
-  require map.agrees_with(split), is_ballot_for(ballot, split, election.contests, election, splits)
-  claim every unit in split.units { has_own_contests_once(ballot, unit, election, map) }
+  require every contest in election.contests { contest.names_known_parties(election.parties) }
+  require map.agrees_with(split), is_listed_well(split, ballot, election, splits)
+  claim every unit in split.units {
+    if split.is_for(group) { has_own_contests_once(ballot, unit, group, election, map) }
+  }
 
-  spec own = election.contests.filter(contest => split.is_in_any(contest.districts))
+  if split.is_for(group) {
+    if split.parties is none {
+      filter_all(election.contests, contest => contest.is_for(group))
+    }
+
+    ballot_suits_units(ballot, split.whole(), group, election, map, splits)
+  }
+}
+
+proof fn ballot_suits_units(
+  ballot: [BallotContest],
+  split: Split,
+  group: Text,
+  election: Election,
+  map: Geography,
+  splits: [Split],
+) {
+  require election.contests.all_distinct(contest => contest.id)
+  require every contest in election.contests { contest.names_known_parties(election.parties) }
+  require map.agrees_with(split),
+    is_ballot_for(ballot, split, election.contests_for(group), election, splits)
+  claim every unit in split.units { has_own_contests_once(ballot, unit, group, election, map) }
+
+  spec own = election.contests_for(group).filter(contest => split.is_in_any(contest.districts))
   prove every at, printed in ballot { printed.id == own[at].id }
   prove ballot.all_distinct(printed => printed.id)
 }

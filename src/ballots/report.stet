@@ -41,7 +41,17 @@ pub fn as_csv(plan: Plan, is_primary: Bool = false) -> Text {
     table.write_row(["unit", "precinct", "split", "style"])
   }
 
-  for style in plan.styles { add_rows(edit table, style.splits, "{style.number}") }
+  spec header = table.pending_text()
+  prove header == header_line(has_party_column(plan, is_primary))
+  for done, style in plan.styles {
+    invariant is_plain(table)
+    invariant table.pending_text()
+      == header
+        + plan.styles[..done].flat_map(earlier => unit_lines(earlier.splits, "{earlier.number}"))
+
+    add_rows(edit table, style.splits, "{style.number}")
+  }
+
   add_rows(edit table, plan.without_ballot, "")
   table.take_text()
 }
