@@ -70,7 +70,12 @@ internal fn list_by_group(
     }
 
     (own_listings, own_ballots) = list_split(split, full_ballots[done], ids)
-    proof ballots_suit_groups(split, full_ballots[done], ids, election, splits)
+    prove every at, listing in own_listings {
+      is_listed_well(listing, own_ballots[at], election, splits)
+    } by {
+      ballots_suit_groups(split, full_ballots[done], ids, election, splits)
+    }
+
     proof joining_keeps_groups(listings, own_listings)
     listings += own_listings
     ballots += own_ballots
