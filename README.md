@@ -26,7 +26,8 @@ The election is JSON, as in [example/election.json](example/election.json):
 
 | Field | What it holds |
 |-|-|
-| `contests` | A list, in ballot order. Each has an `id`, a `title`, a `jurisdiction`, the `districts` that vote on it, and `candidates`, which a ballot question leaves out. A candidate has a `name`, and a `sort_name` such as `"Lee, Ann"` if names are sorted. |
+| `contests` | A list, in ballot order. Each has an `id`, a `title`, a `jurisdiction`, the `districts` that vote on it, and `candidates`, which a ballot question leaves out. A candidate has a `name`, and a `sort_name` such as `"Lee, Ann"` if names are sorted. In a primary, a contest may have `parties`. |
+| `parties` | An optional list of ids, in order. If it has any, the election is a [primary](#primaries). |
 | `jurisdictions` | Each jurisdiction's `names` and `rotation`, by its id. |
 | `divisions` | Optional. Districts that should cover an area exactly once, as in `"wards": {"area": "city", "districts": ["ward-1", "ward-2"]}`. With no `area`, they divide the whole map. **Districts are only checked against each other if you list them here.** A rotation's districts are checked too, but only where someone votes on its contests. |
 | `other_districts` | An optional list of districts with nothing on the ballot this time. It may also hold ones that are named elsewhere, so you can keep one list from election to election. Each has to be on the map. Listing a district changes no split, ballot or number, and it still breaks precincts. |
@@ -56,13 +57,33 @@ Then it rotates the names. The first place in `order` has the starting order, an
 | `{"by": "district", "order": ["ward-2", "ward-1"]}` | At each listed district where someone votes on it |
 | either, with `"count": "all"` | At each listed place, whether it votes on the contest or not |
 
+### Primaries
+Give the election its `parties`, such as `["DEM", "REP"]`, and give each party's contest the `parties` whose voters vote on it. A contest without that field is nonpartisan, and is for everyone in its districts. [example/primary.json](example/primary.json) is a primary on the same map:
+
+    out/ballot-styles example/primary.json example/precincts.csv example/districts.csv
+
+That prints [example/primary-styles.txt](example/primary-styles.txt), which has:
+
+    Style 6
+      Split P2.2 (1 unit in city, county, school, ward-2) for unaffiliated
+      Split P2.3 (1 unit in county, school) for REP, unaffiliated
+      School Bond [bond]
+
+The groups are the parties and then `unaffiliated`, who get only the nonpartisan contests. That's *party order*. Each split has a ballot for each group that has a contest there, and groups whose ballots match share a style. A party needn't have any contest, and party doesn't affect rotation.
+
+A split is listed under each style that it uses, and under "No ballot" if need be, with the groups that the listing is for. In the JSON, those are the split's `parties`. The CSV has the columns `unit,precinct,split,party,style`, with a row for each unit and group, so join it with a voter file by both.
+
+A contest can only name parties that the election lists, spelled exactly, and has to name at least one if it has the field. No party's id can be blank, or look like another's or like `unaffiliated`, whatever its case.
+
+**A party's contest whose `parties` was forgotten can't be told from a nonpartisan one.** The run succeeds, and every group gets that contest. So proofread the ballots of `unaffiliated`.
+
 ### Stable numbers
-Styles are numbered from 1 in precinct order, however the rows are sorted. Once numbers are in use, keep the JSON, and pass it to the next run:
+Styles are numbered from 1 by precinct, then split, then party order, however the rows are sorted. Once numbers are in use, keep the JSON, and pass it to the next run:
 
     out/ballot-styles example/election.json example/precincts.csv example/districts.csv --format json > first.json
     out/ballot-styles example/election.json example/precincts.csv example/districts.csv --format json --previous first.json > second.json
 
-An unchanged ballot keeps its number, and a new or changed one gets a number that was never used. The command keeps no record of its own, and trusts `--previous`. So always pass the latest run, since an older one would give its next numbers out again. And write to a new file, since the shell empties the output before the command starts.
+An unchanged ballot keeps its number, whichever groups now get it, and whether or not either run is a primary. A new or changed one gets a number that was never used. The command keeps no record of its own, and trusts `--previous`. So always pass the latest run, since an older one would give its next numbers out again. And write to a new file, since the shell empties the output before the command starts.
 
 ## The library
 Copy src/ballots/ into your project, and add the line `folder src/ballots restricted` to your package.stet. It uses no files, clock or network. [example/demo.stet](example/demo.stet) is a whole program that builds an election and looks up a voter's ballot.
@@ -70,18 +91,19 @@ Copy src/ballots/ into your project, and add the line `folder src/ballots restri
 | Call | Job |
 |-|-|
 | `plan.generate(election, map, previous)` | Returns a `Plan` of styles and their splits, or fails with `Refused { problems }`. `previous` is optional |
-| `Plan.style_for(unit)` | Finds a map unit's style |
+| `Plan.style_for(unit, group)` | Finds a voter's style. In a primary, it fails with `UnknownGroup` unless `group` is a party or `"unaffiliated"`. Otherwise `group` is optional, and ignored |
 | `Numbering.of(plan)` | Makes a `previous` from an earlier plan |
 | `Geography.splits()` | Derives the splits alone |
 | `input.read_areas`, `read_election`, `read_plan` | Parse the files' text |
-| `report.as_text`, `as_csv`, `as_json` | Write a plan |
+| `report.as_text`, `as_csv`, `as_json` | Write a plan. If the map may be empty, pass `election.is_primary()` to `as_csv` too, for its header |
 
 ## What's proved, and what's tested
-**Proved,** for every plan that `generate` returns (see plan.stet and proved.stet):
-- Every unit of a precinct is listed exactly once, in a split of that precinct which has just that unit's districts. Two units share a split just when they share a precinct and all their districts, and no split is empty.
-- A split's ballot has each contest for its districts once, in the election's order, and no others.
+**Proved,** for every plan that `generate` returns (see plan.stet, primary.stet and proved.stet):
+- Every unit of a precinct is listed exactly once, or in a primary once for each group, in a split of that precinct which has just that unit's districts. Two units share a split just when they share a precinct and all their districts, and no split is empty.
+- A split's ballot has each contest for its districts once, in the election's order, and no others. In a primary, a group's ballot has just those that are nonpartisan or its own party's, so `unaffiliated` gets no party's.
+- Each listing in a primary is for one or more of its groups, so `style_for` never answers for any other, or for none. Outside a primary, no listing has groups.
 - A contest's names start as listed, or sorted with no ties by A to Z or by the drawn alphabet, as its own jurisdiction's rule says. Reading the letters from a sort name or a drawn alphabet is only tested. That's the cutting at commas, and the dropping of case, spaces and punctuation. But it's proved that no name is sorted by an empty part.
-- The names are then rotated by that rule, and none is lost or repeated. No order repeats a place, and each split that votes on a rotating contest is at exactly one. So only one ballot is right for a split.
+- The names are then rotated by that rule, and none is lost or repeated. No order repeats a place, and each split that votes on a rotating contest is at exactly one. Party plays no part in that. So only one ballot is right for a split and group.
 - No two styles have the same ballot or the same number. A style has at least one contest and one split, and its splits all have its ballot.
 - No unit is in two precincts, and every unit of a district is in one. Each unit of a divided area is in exactly one of the division's districts, and no unit outside it is in any.
 - The election names every district on the map. So if a map gets styles, no edit of it that brings in a new district id gets any for the same election.
@@ -89,21 +111,23 @@ Copy src/ballots/ into your project, and add the line `folder src/ballots restri
 
 **Proved of refusals:** `generate` refuses just those elections that aren't sound, unless the previous plan's `next_number` is so near 2^63 that the numbers could run out. `is_sound`, in plan.stet, says what's sound:
 - The precincts and the divisions have no gap or overlap, and each district, precinct and jurisdiction that's named exists. Every district on the map is named.
+- A contest that has `parties` names at least one, and only ones that the election lists. No party looks blank, or like another or `unaffiliated`.
 - No contest's id, title or candidate's name is blank. Nothing repeats among the contests' ids, a contest's names, an alphabet or an order. Which ids and names look blank, or look the same, is only tested.
 - Someone votes on each contest, its names can be sorted if they have to be, and its rotation has one place for each of its splits.
 
 **Proved of the output,** for any plan (see report.stet):
-- The CSV is its header and then one row for each unit that the plan lists, with that unit's precinct, split and style number. How a split's id is spelled, as in P2.3, is only tested.
+- The CSV is its header and then one row for each unit that the plan lists, or for each unit and group, with its precinct, split and style number. Whether the header has a party column, and how a split's id is spelled, as in P2.3, are only tested.
 - The JSON means just that plan. That `--previous` reads it back is only tested.
-- `style_for` returns a style that lists the unit, or none for a unit that's listed with no ballot. It fails just when the plan doesn't list the unit.
+- `style_for` returns a style that lists the unit for that group or for everyone, or none if it's listed so with no ballot. It fails just when the plan has no such listing.
 
 The proofs assume the claims of Stet's own libraries, and say nothing of a run that panics, runs out of memory or never ends. None covers the reading of files, or the command.
 
 **Only tested:**
 - Against a slow model, on generated elections with drawn alphabets and shuffled orders: the order of the map's rows changes nothing, nor does listing more districts in `other_districts`, new styles are numbered in precinct order, and the CSV leads each unit to its ballot after numbers have been retired.
+- Against the same model, on generated primaries: new styles are numbered by precinct, split and party order, a split is listed once under each of its styles with its groups in party order, and the text's first line counts it once. Over saved runs, primaries or not, each unit and group gets the model's number.
 - On generated elections: a refusal has a line for each district that isn't named, in the usual order.
 - On generated names: the letters that are read from sort names and alphabets, which names and ids look the same, and that the text report shows where each name ends.
 - On generated map files: ids that look the same, a second header, and other columns. The first is checked as a file is read, so a map that you build in code has its ids compared exactly.
-- On generated plans, with gaps in their numbers and ids that need quotes: the text report agrees with the CSV, the JSON and `style_for`, and the JSON reads back.
-- By examples: which problems a refusal lists and how they're worded, the order of precincts and districts, that styles are listed by number, how a precinct's splits are numbered, the rest of reading the files, and the command.
-- At size: test/large.py checks every ballot of a county with 90,000 units and 10,000 styles, for which a run takes one or two seconds. A state with 520,000 units and 57,000 styles took 8 to 14 seconds, and up to 2.7 GB. Each rotating contest walks its jurisdiction's whole order. So with a contest for each precinct and `"count": "all"`, 5,000 precincts took under a second, but 20,000 took 18 seconds.
+- On generated plans, with groups or without, gaps in their numbers and ids that need quotes: the text report agrees with the CSV, the JSON and `style_for`, and the JSON reads back.
+- By examples: which problems a refusal lists and how they're worded, the order of precincts and districts, that styles are listed by number, how a precinct's splits are numbered, the rest of reading the files, including plans from before primaries, and the command.
+- At size: test/large.py checks every ballot of a county with 90,000 units and 10,000 styles, for which a run takes one or two seconds. A state with 520,000 units and 57,000 styles took 8 to 14 seconds, and up to 2.7 GB. The script also runs the map as a primary with four groups. That gives the county 27,000 styles in about two seconds, and gave the state 155,000 in 10 to 16 seconds, with up to 5 GB. Each rotating contest walks its jurisdiction's whole order. So with a contest for each precinct and `"count": "all"`, 5,000 precincts took under a second, but 20,000 took 18 seconds.

@@ -1,7 +1,10 @@
 #!/bin/sh
-# Runs the built program, $PROGRAM, on the example.
+# Runs the built program, $PROGRAM, on the examples.
 set -eu
 example=$(dirname "$0")/../example
 
 "$PROGRAM" "$example/election.json" "$example/precincts.csv" "$example/districts.csv" > styles.txt
 diff "$example/styles.txt" styles.txt
+
+"$PROGRAM" "$example/primary.json" "$example/precincts.csv" "$example/districts.csv" > primary-styles.txt
+diff "$example/primary-styles.txt" primary-styles.txt
