@@ -15,6 +15,7 @@ None.
 9. No style is issued while the map has a district that the election doesn't name.
 10. Listing a district in `other_districts` changes no split, ballot or number.
 11. A primary's plan lists each split exactly once for each group: the election's parties, and then `unaffiliated`.
+12. A precinct's part of a run lists every voter of that precinct, with the same style and ballot as in the whole run, and no other voter.
 
 ## Other rules that a user would notice
 - Divisions are optional, so a district needn't be in one.
@@ -27,6 +28,8 @@ None.
 - An election whose `parties` is empty isn't a primary. Outside a primary, everyone in a split has one ballot, so `style_for` ignores any group that it's given.
 - Every district breaks a precinct, even one with no contest. Split numbers, as in P2.3, follow the splits' first units by byte order, and `--previous` doesn't keep them.
 - A ballot is its contests' ids, titles and names, in order. So a corrected spelling takes a new number, and so does a ballot that comes back after a run without it.
+- A precinct's part is never taken as the previous plan, which would break rule 6. It's refused even for a run with the same `--precinct`, or on a map with only that precinct.
+- A precinct with no units, which only a map that's built in code can have, isn't in the plan, so `for_precinct` doesn't know it.
 - Precincts and districts are sorted as people count, with P2 before P10. Ids are otherwise compared exactly, including case and leading zeros.
 - CSV ids are trimmed, and can't be blank. Two in one column can't differ only in their spaces, hidden characters or how an accent was typed.
 - A CSV header's case, other columns and repeated rows are ignored, but a row that repeats the header's names is refused.
