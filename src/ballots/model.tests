@@ -8,7 +8,7 @@ import ./election { Candidate, Contest, Election, Jurisdiction }
 import ./geography { Areas, Geography, Split }
 import ./input
 import ./numbering { Numbering }
-import ./plan { Plan, UnknownGroup, generate }
+import ./plan { Plan, UnknownGroup, UnknownUnit, generate }
 import ./problems { Refused }
 import ./report
 import ./rotation { Count, Rotation }
@@ -500,4 +500,39 @@ test "a primary lists a split once under each of its styles, with its groups in 
   }
 
   expect report.as_text(plan).lines()[0].ends_with(" for {Set.of(units).size} splits")
+}
+
+test "a precinct's part has just its voters, with the model's numbers for the whole run" (
+  extra: List<SoundUnit>,
+  runs: [Primary; 2],
+  precinct: Precinct,
+) {
+  units = units_of(extra)
+  own_units = map_of(units, 0).precincts[precinct.name]
+  split_count = Set.of(units.filter(unit => unit.precincts.has(precinct))).size
+  var previous = Numbering(), numbers = Map<Ballot, Int>(), next = 1
+  for primary in runs {
+    whole = generate(primary.election(), map_of(units, 0), previous)
+    own = whole.for_precinct(precinct.name)
+    var used = Set<Int>()
+    for (unit, group), number in primary.styles(units, edit numbers, edit next) {
+      if own_units.has(unit) {
+        expect own.style_for(unit, group)?.number == number
+        if number is some(style) { used.add(style) }
+      } else {
+        expect own.style_for(unit, group) fails UnknownUnit { .. }
+      }
+    }
+
+    expect own.styles.map(style => style.number) == used.keys().sorted()
+    expect own.styles.all(style => numbers.get(style.ballot) == style.number)
+    expect report.as_text(own).lines()[0]
+      == "{used.size.with_noun("style", "styles")} for {split_count.with_noun("split", "splits")} in precinct {precinct.name}"
+
+    rows = csv.rows(report.as_csv(whole), ',')
+    expect csv.rows(report.as_csv(own), ',')
+      == [rows[0]] + rows[1..].filter(row => own_units.has(row[0]))
+    expect input.read_plan(report.as_json(own)) == own
+    previous = Numbering.of(whole)
+  }
 }

@@ -20,11 +20,13 @@ pub data Plan {
   styles: List<Style>,          // These are in order of number.
   without_ballot: List<Split>,  // These have no contest, or none for the groups they're listed for.
   next_number: Int,             // No run has used this number, or a higher one.
+  precinct: Text? = none,       // This is set if the plan is only one precinct's part of a run.
 }
 
 pub Plan is Json { is_saved = true }
 
 pub data UnknownUnit { unit: Text }
+pub data UnknownPrecinct { precinct: Text }
 
 // A lookup in a primary had no group, or one that the election doesn't have.
 pub data UnknownGroup { group: Text? }
@@ -88,6 +90,27 @@ pub fn Plan.style_for(self, unit: Text, group: Text? = none) -> read Style?
   if found is some(at) { return @styles[at] }
   if @any_split(split => split.units.has(unit)) { fail UnknownGroup { group } }
   fail UnknownUnit { unit }
+}
+
+// Returns one precinct's part of the plan: its splits, and the styles that they use, with the same
+// numbers and in the same order. The id has to match exactly.
+pub fn Plan.for_precinct(self, precinct: Text) -> Plan fails UnknownPrecinct {
+  if not @any_split(split => split.precinct == precinct) { fail UnknownPrecinct { precinct } }
+  used = @styles.filter(style => style.is_used_in(precinct))
+  Plan {
+    styles: used.map(style => Style { ..style, splits: splits_in(precinct, style.splits) }),
+    without_ballot: splits_in(precinct, @without_ballot),
+    next_number: @next_number,
+    precinct,
+  }
+}
+
+fn Style.is_used_in(self, precinct: Text) -> Bool {
+  @splits.any(split => split.precinct == precinct)
+}
+
+fn splits_in(precinct: Text, splits: [Split]) -> List<Split> {
+  splits.filter(split => split.precinct == precinct)
 }
 
 pub fn Plan.has_groups(self) -> Bool {

@@ -299,3 +299,30 @@ test "outside a primary, a voter's group makes no difference" {
   expect plan.style_for("d", group)?.number == 2
   expect plan.style_for("e", group) is none
 }
+
+fn city_plan() -> Plan {
+  small_plan(election_of([contest("mayor", "city", "A B"), contest("ward", "north", "C")]))
+}
+
+test "a precinct's part keeps its styles' numbers, and has no other precinct's splits" {
+  plan = city_plan()
+  expect outline(plan.for_precinct("P1")) == ["1: P1.1", "2: P1.2"]
+  expect outline(plan.for_precinct("P2")) == ["2: P2.1 P2.2"]
+  expect plan.for_precinct("P2").without_ballot == []
+}
+
+test "a precinct with no contests has a part with no styles" {
+  plan = city_plan()
+  expect plan.for_precinct("P3") == Plan { ..plan, styles: [], precinct: "P3" }
+}
+
+test "a precinct's id has to match exactly" {
+  id = each("p2", "P", "P02", "P2 ", "P2.1", "city", "")
+  expect city_plan().for_precinct(id) fails UnknownPrecinct { .. }
+}
+
+test "a part has all of its own precinct, and knows no other" {
+  own = city_plan().for_precinct("P2")
+  expect own.for_precinct("P2") == own
+  expect own.for_precinct("P1") fails UnknownPrecinct { precinct: "P1" }
+}

@@ -13,7 +13,10 @@ import ./plan { Plan }
 pub fn as_text(plan: Plan) -> Text {
   split_count =
     plan.styles.sum(style => count_splits(style.splits)) + count_splits(plan.without_ballot)
-  var text = "{plan.styles.size.with_noun("style", "styles")} for {split_count.with_noun("split", "splits")}\n"
+  var text =
+    "{plan.styles.size.with_noun("style", "styles")} for {split_count.with_noun("split", "splits")}"
+  if plan.precinct is some(id) { text.add(" in precinct {printf.replace_control_chars(id)}") }
+  text.add("\n")
   for style in plan.styles {
     text.add("\nStyle {style.number}\n")
     for split in style.splits { add_line(edit text, describe_split(split)) }
