@@ -24,14 +24,17 @@ pub fn Numbering.new() -> Numbering {
   Numbering { numbers: Map(), next: 1 }
 }
 
+// The plan has all of its run's numbers, and they don't contradict each other.
 pub spec fn is_numbered_well(plan: Plan) -> Bool {
-  plan.next_number >= 1
+  plan.precinct is none
+    and plan.next_number >= 1
     and plan.styles.all_distinct(style => style.number)
     and plan.styles.all_distinct(style => style.ballot)
     and every style in plan.styles { 1 <= style.number < plan.next_number }
 }
 
-// Fails if the plan's numbers contradict each other, which takes an edit by hand.
+// Fails if the plan's numbers contradict each other, which takes an edit by hand. It also fails for
+// one precinct's part, since every ballot that the part leaves out would lose its number.
 pub fn Numbering.of(plan: Plan) -> Numbering fails Refused {
   claim if succeeds {
     every style in plan.styles { result.numbers.get(style.ballot) == style.number }
@@ -46,6 +49,7 @@ pub fn Numbering.of(plan: Plan) -> Numbering fails Refused {
   claim if succeeds { result.next == plan.next_number }
   claim succeeds == is_numbered_well(plan)
 
+  if plan.precinct is some(precinct) { fail Refused { problems: [:partial_plan(precinct)] } }
   if plan.next_number < 1 { fail damaged(plan.next_number) }
   var numbers = Map<Ballot, Int>(), used = Set<Int>()
   for done, style in plan.styles {

@@ -58,3 +58,11 @@ test "a next number that leaves no room is refused" {
   full = Plan { styles: [], without_ballot: [], next_number: Int.max_value() }
   expect run([contest("x", "x", "A")], full) fails Refused { problems: [:damaged_numbering(_)] }
 }
+
+test "a precinct's part is refused as the previous plan, with styles or without" {
+  contests = [contest("x", "x", "A"), contest("y", "y", "A")]
+  precinct: Text = each("P1", "P3")
+  expect run(contests, run(contests).for_precinct(precinct)) fails Refused {
+    problems: [:partial_plan(_)],
+  }
+}

@@ -175,6 +175,9 @@ pub fn generate(election: Election, map: Geography, previous: Numbering = Number
   // A ballot keeps its number, and no number that was ever used passes to another ballot.
   claim if succeeds { result.continues(previous) }
 
+  // The plan is the whole run, and not a precinct's part.
+  claim if succeeds { result.precinct is none }
+
   // Nothing is issued for a map with a gap or an overlap.
   claim if succeeds { overlap_nowhere(map.precincts) }
   claim if succeeds {

@@ -27,6 +27,7 @@ pub type Problem =
   | no_district_in_order(jurisdiction: Text, place: Place)
   | districts_in_order_overlap(jurisdiction: Text, districts: List<Text>, place: Place)
   | damaged_numbering(number: Int)
+  | partial_plan(precinct: Text)
   | blank_party(party: Text)
   | similar_party(party: Text, group: Text)
   | unknown_party(contest: Text, party: Text)
@@ -77,6 +78,7 @@ pub Problem is Shown {
       :districts_in_order_overlap(jurisdiction, districts, place) =>
         "overlap: districts {districts.join(", ")} in the rotation of {jurisdiction} share {place}"
       :damaged_numbering(number) => "the previous plan is damaged: its number {number} is out of range, or it or its ballot is repeated"
+      :partial_plan(precinct) => "the previous plan has only precinct {precinct}, so other ballots would lose their numbers: use the whole run's plan"
       :blank_party(party) => "party \"{party}\" is blank"
       :similar_party(party, group) => "party \"{party}\" looks the same as the group \"{group}\""
       :unknown_party(contest, party) =>
