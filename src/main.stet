@@ -5,7 +5,7 @@ import printf
 import ballots/geography { Geography }
 import ballots/input
 import ballots/numbering { Numbering }
-import ballots/plan { generate }
+import ballots/plan { UnknownPrecinct, generate }
 import ballots/problems { Refused }
 import ballots/report
 
@@ -16,12 +16,17 @@ data Options {
   districts: cli.File,     // CSV with the columns district and unit
   format: Format = :text,  // text to proofread, csv for each unit's style, or json for everything
   previous: cli.File?,     // the last run's JSON output, whose style numbers are kept
+  precinct: Text?,         // print only this precinct's splits, and the styles that they use
 }
 
 type Format = text | csv | json
 
 Options is cli.Cli {
-  election as "ELECTION", precincts as "PRECINCTS", districts as "DISTRICTS", format as "--format"
+  election as "ELECTION",
+  precincts as "PRECINCTS",
+  districts as "DISTRICTS",
+  format as "--format",
+  precinct as "--precinct ID"
 }
 
 type Unreadable { message: Text }
@@ -43,7 +48,9 @@ fn run(options: Options) -> Text {
     none => Numbering()
   }
 
-  plan = generate(election, map, previous)
+  // Rotation and numbering depend on the other precincts, so the whole run comes first.
+  var plan = generate(election, map, previous)
+  if options.precinct is some(id) { plan = plan.for_precinct(id) }
   match options.format {
     :text => report.as_text(plan)
     :csv => report.as_csv(plan, election.is_primary())
@@ -68,6 +75,10 @@ fn main() -> u8 {
       }
       Unreadable(unreadable) => {
         complain(unreadable.message)
+        return 2
+      }
+      UnknownPrecinct(unknown) => {
+        complain("precinct \"{unknown.precinct}\" isn't on the map")
         return 2
       }
     }
