@@ -49,6 +49,12 @@ pub spec fn Plan.splits(self) -> List<Split> {
 
 pub spec fn Style.is_used(self) -> Bool { not @ballot.is_empty() and not @splits.is_empty() }
 
+pub spec fn Style.is_part_of(self, whole: Style) -> Bool {
+  @number == whole.number
+    and @ballot == whole.ballot
+    and every split in @splits { whole.splits.has(split) }
+}
+
 pub spec fn Plan.continues(self, previous: Numbering) -> Bool {
   @next_number >= previous.next and every style in @styles {
     previous.allows(style.ballot, style.number) and 1 <= style.number < @next_number
@@ -95,10 +101,33 @@ pub fn Plan.style_for(self, unit: Text, group: Text? = none) -> read Style?
 // Returns one precinct's part of the plan: its splits, and the styles that they use, with the same
 // numbers and in the same order. The id has to match exactly.
 pub fn Plan.for_precinct(self, precinct: Text) -> Plan fails UnknownPrecinct {
+  claim fails == @every_split((split, _) => split.precinct != precinct)
+  claim if succeeds {
+    result.precinct == precinct and result.next_number == @next_number
+  }
+
+  // It has all of the precinct's listings and no others, unchanged and in order.
+  claim if succeeds {
+    result.splits() == @splits().filter(split => split.precinct == precinct)
+  }
+
+  // Each is under the number and ballot that it had, and no style is left without a split.
+  claim if succeeds {
+    every style in result.styles {
+      not style.splits.is_empty() and any whole in @styles { style.is_part_of(whole) }
+    }
+  }
+
+  claim if succeeds {
+    result.without_ballot == @without_ballot.filter(split => split.precinct == precinct)
+  }
+
   if not @any_split(split => split.precinct == precinct) { fail UnknownPrecinct { precinct } }
   used = @styles.filter(style => style.is_used_in(precinct))
+  styles = used.map(style => Style { ..style, splits: splits_in(precinct, style.splits) })
+  proof used_styles_hold_precinct(styles, @styles, precinct)
   Plan {
-    styles: used.map(style => Style { ..style, splits: splits_in(precinct, style.splits) }),
+    styles,
     without_ballot: splits_in(precinct, @without_ballot),
     next_number: @next_number,
     precinct,

@@ -61,3 +61,21 @@ proof fn order_keeps_groups(sorted: [Split], listings: [Split]) {
     )
   }
 }
+
+// Leaving out the styles that a precinct doesn't use loses none of its splits.
+proof fn used_styles_hold_precinct(own: [Style], styles: [Style], precinct: Text) {
+  spec used = styles.filter(style => style.is_used_in(precinct))
+
+  require own.size == used.size
+  require every at, style in own {
+    style.splits == used[at].splits.filter(split => split.precinct == precinct)
+  }
+
+  claim own.flat_map(style => style.splits)
+    == styles.flat_map(style => style.splits).filter(split => split.precinct == precinct)
+
+  if styles.last() is some(last) {
+    spec rest = if last.is_used_in(precinct) { own[..own.size - 1] } else { own }
+    used_styles_hold_precinct(rest, styles[..styles.size - 1], precinct)
+  }
+}

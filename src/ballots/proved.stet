@@ -184,6 +184,39 @@ pub proof fn printed_ballots_stay_valid(
   }
 }
 
+// A polling place can always get its part of a run. None of its voters is left out of that or
+// listed twice, and nobody from another precinct is in it.
+pub proof fn precincts_get_just_their_voters(
+  election: Election,
+  map: Geography,
+  previous: Numbering,
+  precinct: Text,
+  unit: Text,
+  group: Text,
+) {
+  require election.has_group(group)
+  claim if generate(election, map, previous) returns plan
+      and lies_in(unit, map.precincts, precinct) {
+    plan.for_precinct(precinct) returns _
+  }
+
+  claim if generate(election, map, previous) returns plan
+      and plan.for_precinct(precinct) returns own {
+    times_listed(unit, splits_for(group, own.splits()))
+      == if lies_in(unit, map.precincts, precinct) { 1 } else { 0 }
+  }
+
+  if generate(election, map, previous) returns plan {
+    voters_are_listed_once(election, map, previous, group)
+    precinct_keeps_own_units(plan.splits(), precinct, unit, group, map)
+    if lies_in(unit, map.precincts, precinct) {
+      prove times_listed(unit, splits_for(group, plan.splits())) == 1
+      prove not plan.splits().filter(split => split.precinct == precinct).is_empty()
+      prove not plan.every_split((split, _) => split.precinct != precinct)
+    }
+  }
+}
+
 pub spec fn keeps_numbers(was: Plan, now: Plan) -> Bool {
   now.next_number >= was.next_number and every style in now.styles {
     (every earlier in was.styles {
@@ -256,6 +289,40 @@ proof fn listed_once(unit: Text, precinct: Text, splits: [Split], map: Geography
     prove splits[at].units.count_of(unit) == 1
     sum_differs_at(splits, at, split => split.units.count_of(unit), _ => 0)
   }
+}
+
+proof fn precinct_keeps_own_units(
+  listings: [Split],
+  precinct: Text,
+  unit: Text,
+  group: Text,
+  map: Geography,
+) {
+  require overlap_nowhere(map.precincts), every split in listings { map.agrees_with(split) }
+  claim times_listed(unit, splits_for(group, listings.filter(split => split.precinct == precinct)))
+    == if lies_in(unit, map.precincts, precinct) {
+      times_listed(unit, splits_for(group, listings))
+    } else {
+      0
+    }
+
+  spec own = listings.filter(split => split.precinct == precinct)
+  count_by_listing(listings, unit, group)
+  count_by_listing(own, unit, group)
+  filter_sum(listings, split => split.precinct == precinct, split => times_in(split, unit, group))
+  prove every split in listings {
+    times_in(split, unit, group) == 0
+      or (split.precinct == precinct) == lies_in(unit, map.precincts, precinct)
+  }
+}
+
+spec fn times_in(listing: Split, unit: Text, group: Text) -> Int {
+  if listing.is_for(group) { listing.units.count_of(unit) } else { 0 }
+}
+
+proof fn count_by_listing(listings: [Split], unit: Text, group: Text) {
+  claim times_listed(unit, splits_for(group, listings))
+    == listings.sum(split => times_in(split, unit, group))
 }
 
 proof fn apart_by_boundaries(split: Split, other: Split, map: Geography) {
