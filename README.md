@@ -17,7 +17,7 @@ That prints [example/styles.txt](example/styles.txt), which begins:
 
 `--format csv` prints each map unit's precinct, split and style, to join with a voter file. `--format json` prints everything.
 
-It exits with 1 if the files have a gap, an overlap or another mistake, and then lists those and prints no styles. It exits with 2 for a wrong option or a file that it can't read or parse, and with 3 if output was lost.
+It exits with 1 if the files have a gap, an overlap or another mistake, and then lists those and prints no styles. It exits with 2 for a wrong option, an unknown `--precinct` or a file that it can't read or parse, and with 3 if output was lost.
 
 ### The files
 The precincts are CSV with the columns `precinct,unit`, and the districts with `district,unit`. There's a row for each unit of each area. Precincts can't overlap, and have to cover every district.
@@ -85,6 +85,23 @@ Styles are numbered from 1 by precinct, then split, then party order, however th
 
 An unchanged ballot keeps its number, whichever groups now get it, and whether or not either run is a primary. A new or changed one gets a number that was never used. The command keeps no record of its own, and trusts `--previous`. So always pass the latest run, since an older one would give its next numbers out again. And write to a new file, since the shell empties the output before the command starts.
 
+### One precinct
+`--precinct ID` prints only that precinct's part of the run, in any format, with `--previous`, and in a primary:
+
+    out/ballot-styles example/election.json example/precincts.csv example/districts.csv --precinct P4
+
+That prints [example/precinct-styles.txt](example/precinct-styles.txt):
+
+    1 style for 1 split in precinct P4
+
+    Style 5
+      Split P4.1 (1 unit in county)
+      Sheriff [sheriff]: Bo Diaz / Ann Lee / Cy Park
+
+It has the precinct's splits, with a ballot or without, and the styles that they use. Numbers, split ids, ballots, groups and order are those of the whole run, so the numbers may have gaps. The id has to match exactly. The whole run is still worked out first, so a mistake anywhere in the files stops it as usual.
+
+A precinct's JSON ends with a `precinct` field that names it. **`--previous` refuses such a file,** and exits with 1, since the other precincts' ballots would lose their numbers. So after each correction, save the JSON of a run without `--precinct`, even if you only reprint one precinct.
+
 ## The library
 Copy src/ballots/ into your project, and add the line `folder src/ballots restricted` to your package.stet. It uses no files, clock or network. [example/demo.stet](example/demo.stet) is a whole program that builds an election and looks up a voter's ballot.
 
@@ -92,7 +109,8 @@ Copy src/ballots/ into your project, and add the line `folder src/ballots restri
 |-|-|
 | `plan.generate(election, map, previous)` | Returns a `Plan` of styles and their splits, or fails with `Refused { problems }`. `previous` is optional |
 | `Plan.style_for(unit, group)` | Finds a voter's style. In a primary, it fails with `UnknownGroup` unless `group` is a party or `"unaffiliated"`. Otherwise `group` is optional, and ignored |
-| `Numbering.of(plan)` | Makes a `previous` from an earlier plan |
+| `Plan.for_precinct(id)` | Returns one precinct's part, as a `Plan` whose `precinct` is set, or fails with `UnknownPrecinct` |
+| `Numbering.of(plan)` | Makes a `previous` from an earlier plan. It refuses a precinct's part |
 | `Geography.splits()` | Derives the splits alone |
 | `input.read_areas`, `read_election`, `read_plan` | Parse the files' text |
 | `report.as_text`, `as_csv`, `as_json` | Write a plan. If the map may be empty, pass `election.is_primary()` to `as_csv` too, for its header |
@@ -115,6 +133,11 @@ Copy src/ballots/ into your project, and add the line `folder src/ballots restri
 - No contest's id, title or candidate's name is blank. Nothing repeats among the contests' ids, a contest's names, an alphabet or an order. Which ids and names look blank, or look the same, is only tested.
 - Someone votes on each contest, its names can be sorted if they have to be, and its rotation has one place for each of its splits.
 
+**Proved of a precinct's part** (see plan.stet, numbering.stet and proved.stet):
+- `for_precinct` returns all of that precinct's listings and no others, unchanged and in order. Each is under the number and ballot that it had, or still has no ballot, and every style has a split. It fails just when no split has exactly that precinct.
+- For a plan that `generate` returned, every precinct that has a unit has a part. That lists each of its units exactly once, or in a primary once for each group, and no other unit.
+- `Numbering.of` refuses every part.
+
 **Proved of the output,** for any plan (see report.stet):
 - The CSV is its header and then one row for each unit that the plan lists, or for each unit and group, with its precinct, split and style number. Whether the header has a party column, and how a split's id is spelled, as in P2.3, are only tested.
 - The JSON means just that plan. That `--previous` reads it back is only tested.
@@ -125,9 +148,10 @@ The proofs assume the claims of Stet's own libraries, and say nothing of a run t
 **Only tested:**
 - Against a slow model, on generated elections with drawn alphabets and shuffled orders: the order of the map's rows changes nothing, nor does listing more districts in `other_districts`, new styles are numbered in precinct order, and the CSV leads each unit to its ballot after numbers have been retired.
 - Against the same model, on generated primaries: new styles are numbered by precinct, split and party order, a split is listed once under each of its styles with its groups in party order, and the text's first line counts it once. Over saved runs, primaries or not, each unit and group gets the model's number.
+- Against the same model, for a precinct's part: the text's first line counts just what's printed, and the CSV has the whole run's header.
 - On generated elections: a refusal has a line for each district that isn't named, in the usual order.
 - On generated names: the letters that are read from sort names and alphabets, which names and ids look the same, and that the text report shows where each name ends.
 - On generated map files: ids that look the same, a second header, and other columns. The first is checked as a file is read, so a map that you build in code has its ids compared exactly.
 - On generated plans, with groups or without, gaps in their numbers and ids that need quotes: the text report agrees with the CSV, the JSON and `style_for`, and the JSON reads back.
 - By examples: which problems a refusal lists and how they're worded, the order of precincts and districts, that styles are listed by number, how a precinct's splits are numbered, the rest of reading the files, including plans from before primaries, and the command.
-- At size: test/large.py checks every ballot of a county with 90,000 units and 10,000 styles, for which a run takes one or two seconds. A state with 520,000 units and 57,000 styles took 8 to 14 seconds, and up to 2.7 GB. The script also runs the map as a primary with four groups. That gives the county 27,000 styles in about two seconds, and gave the state 155,000 in 10 to 16 seconds, with up to 5 GB. Each rotating contest walks its jurisdiction's whole order. So with a contest for each precinct and `"count": "all"`, 5,000 precincts took under a second, but 20,000 took 18 seconds.
+- At size: test/large.py checks every ballot of a county with 90,000 units and 10,000 styles, for which a run takes one or two seconds. A state with 520,000 units and 57,000 styles took 8 to 14 seconds, and up to 2.7 GB. The script also runs the map as a primary with four groups, and checks one precinct's part of it. The primary gives the county 27,000 styles in about two seconds, and gave the state 155,000 in 10 to 16 seconds, with up to 5 GB. Each rotating contest walks its jurisdiction's whole order. So with a contest for each precinct and `"count": "all"`, 5,000 precincts took under a second, but 20,000 took 18 seconds.

@@ -134,6 +134,11 @@ for x, y in units:
 
 assert run("--format", "text").stdout.startswith(heading.format(len(ballots), split_count))
 
+# One precinct has just its rows of that run. Its id begins others, such as P4-30, and wards cut it in four.
+own = run("--format", "csv", "--previous", "primary.json", "--precinct", "P4-3")
+assert own.returncode == 0, own.stderr
+assert list(csv.DictReader(own.stdout.splitlines())) == [row for row in rows if row["precinct"] == "P4-3"]
+
 # One wrong row among them all stops the run.
 with open("districts.csv", "a") as file:
     file.write("ward-1-0,0-0\n")

@@ -8,3 +8,6 @@ diff "$example/styles.txt" styles.txt
 
 "$PROGRAM" "$example/primary.json" "$example/precincts.csv" "$example/districts.csv" > primary-styles.txt
 diff "$example/primary-styles.txt" primary-styles.txt
+
+"$PROGRAM" "$example/election.json" "$example/precincts.csv" "$example/districts.csv" --precinct P4 > precinct-styles.txt
+diff "$example/precinct-styles.txt" precinct-styles.txt
