@@ -116,34 +116,44 @@ Copy src/ballots/ into your project, and add the line `folder src/ballots restri
 | `report.as_text`, `as_csv`, `as_json` | Write a plan. If the map may be empty, pass `election.is_primary()` to `as_csv` too, for its header |
 
 ## What's proved, and what's tested
-**Proved,** for every plan that `generate` returns (see plan.stet, primary.stet and proved.stet):
-- Every unit of a precinct is listed exactly once, or in a primary once for each group, in a split of that precinct which has just that unit's districts. Two units share a split just when they share a precinct and all their districts, and no split is empty.
-- A split's ballot has each contest for its districts once, in the election's order, and no others. In a primary, a group's ballot has just those that are nonpartisan or its own party's, so `unaffiliated` gets no party's.
-- Each listing in a primary is for one or more of its groups, so `style_for` never answers for any other, or for none. Outside a primary, no listing has groups.
-- A contest's names start as listed, or sorted with no ties by A to Z or by the drawn alphabet, as its own jurisdiction's rule says. Reading the letters from a sort name or a drawn alphabet is only tested. That's the cutting at commas, and the dropping of case, spaces and punctuation. But it's proved that no name is sorted by an empty part.
-- The names are then rotated by that rule, and none is lost or repeated. No order repeats a place, and each split that votes on a rotating contest is at exactly one. Party plays no part in that. So only one ballot is right for a split and group.
-- No two styles have the same ballot or the same number. A style has at least one contest and one split, and its splits all have its ballot.
-- No unit is in two precincts, and every unit of a district is in one. Each unit of a divided area is in exactly one of the division's districts, and no unit outside it is in any.
-- The election names every district on the map. So if a map gets styles, no edit of it that brings in a new district id gets any for the same election.
-- A ballot that the previous plan had keeps its number, and any other gets one that's no lower than that plan's `next_number`. That never goes down, and is above every number in use. `Numbering.of` never refuses a plan that `generate` returned.
+The proofs are about the library, and take the election and the map as it's given them. Reading the files, the text report and the command, with its options, are only tested. No proof can tell that the files are right: a misspelled precinct, for one, is taken for another precinct, unless a rotation by precinct catches it.
 
-**Proved of refusals:** `generate` refuses just those elections that aren't sound, unless the previous plan's `next_number` is so near 2^63 that the numbers could run out. `is_sound`, in plan.stet, says what's sound:
-- The precincts and the divisions have no gap or overlap, and each district, precinct and jurisdiction that's named exists. Every district on the map is named.
+**Proved of every plan** that `generate` returns (see plan.stet, primary.stet and proved.stet):
+- Every unit is listed exactly once, or in a primary once for each group. Its split has the unit's own precinct, and exactly its districts.
+- Two units share a split if they share a precinct and all their districts, and only then. No split is empty.
+- A split's ballot has each contest for its districts once, in the election's order, and no others. In a primary, a group gets only those that are nonpartisan or its own party's, so `unaffiliated` gets only the nonpartisan ones.
+- In a primary, `style_for` fails unless it's given one of the election's groups. Outside a primary, each split is listed for everyone.
+- A contest's names start in the order that its own jurisdiction's rule gives: as listed, from A to Z, or by the drawn alphabet. Sorted names never tie, and none is sorted by an empty part, as in `", Zed"`.
+- The names are then rotated by that rule, whatever the voter's party, and none is lost or repeated. Each split that votes on a rotating contest has exactly one place in the rotation's order, so there's never a choice of who comes first.
+- No two styles have the same ballot or the same number. A style has at least one contest and one split, and its splits all have its ballot.
+- No unit is in two precincts, and every unit of a district is in a precinct. The districts of each division that you list cover its area exactly once, and nothing outside it.
+- The election names every district on the map. So if a map gets styles, and a misspelled row then brings in a new district id, that map is refused.
+- A ballot that the previous plan had keeps its number. Any other gets that plan's `next_number` or a higher one. `next_number` never goes down, and is above every number in use. So no number passes to a different ballot, as long as each run is given the latest plan.
+- The plan can be the next run's previous one: `Numbering.of` never refuses it.
+
+**Proved of refusals** (see `is_sound` in plan.stet): `generate` returns a plan if all of these hold, and refuses otherwise. The one exception is a previous plan whose `next_number` is so near 2^63 that the numbers could run out.
+- The precincts and the divisions have no gap or overlap, and the election names every district on the map.
+- Each district, precinct and jurisdiction that the election names exists.
 - A contest that has `parties` names at least one, and only ones that the election lists. No party looks blank, or like another or `unaffiliated`.
-- No contest's id, title or candidate's name is blank. Nothing repeats among the contests' ids, a contest's names, an alphabet or an order. Which ids and names look blank, or look the same, is only tested.
-- Someone votes on each contest, its names can be sorted if they have to be, and its rotation has one place for each of its splits.
+- No contest's id, title or candidate's name is blank. Nothing repeats among the contests' ids, a contest's names, an alphabet's letters or a rotation's places.
+- Someone votes on each contest, and its names can be sorted if they have to be. If it rotates, each of its splits has exactly one place in the order.
+
+Both lists rely on two jobs that are **only tested.** A slip in either could put names in the wrong order, let a repeated name through or refuse a good election:
+- Reading the letters from a sort name or a drawn alphabet: cutting the name at its commas, and dropping case, spaces and punctuation.
+- Telling which ids, titles, names and parties look blank, or look the same.
 
 **Proved of a precinct's part** (see plan.stet, numbering.stet and proved.stet):
-- `for_precinct` returns all of that precinct's listings and no others, unchanged and in order. Each is under the number and ballot that it had, or still has no ballot, and every style has a split. It fails just when no split has exactly that precinct.
-- For a plan that `generate` returned, every precinct that has a unit has a part. That lists each of its units exactly once, or in a primary once for each group, and no other unit.
-- `Numbering.of` refuses every part.
+- `for_precinct` returns all of that precinct's splits and no others, unchanged and in the same order. Each keeps its groups, style number and ballot, or still has no ballot. No style is left without a split.
+- It fails if no split has exactly that precinct id, and only then.
+- In a plan that `generate` returned, every precinct that has a unit has a part. The part lists each of the precinct's units exactly once, or in a primary once for each group, and no other unit.
+- A part can't be the next run's previous plan: `Numbering.of` always refuses it.
 
-**Proved of the output,** for any plan (see report.stet):
-- The CSV is its header and then one row for each unit that the plan lists, or for each unit and group, with its precinct, split and style number. Whether the header has a party column, and how a split's id is spelled, as in P2.3, are only tested.
-- The JSON means just that plan. That `--previous` reads it back is only tested.
-- `style_for` returns a style that lists the unit for that group or for everyone, or none if it's listed so with no ballot. It fails just when the plan has no such listing.
+**Proved of the CSV, the JSON and lookups,** for any plan (see report.stet and plan.stet):
+- The CSV is a header and then one row for each unit that the plan lists, or for each unit and group, with its precinct, split and style number. Whether the header has a party column, and how a split's id is spelled, as in P2.3, are only tested.
+- The JSON holds the whole plan, unchanged. That `--previous` reads it back is only tested.
+- `style_for` returns a style that lists the unit for the voter's group, or for everyone. It returns none only if the plan lists that voter with no ballot. It fails if the plan doesn't list the voter, and only then.
 
-The proofs assume the claims of Stet's own libraries, and say nothing of a run that panics, runs out of memory or never ends. None covers the reading of files, or the command.
+The proofs assume the claims of Stet's own libraries, and say nothing of a run that panics, runs out of memory or never ends.
 
 **Only tested:**
 - Against a slow model, on generated elections with drawn alphabets and shuffled orders: the order of the map's rows changes nothing, nor does listing more districts in `other_districts`, new styles are numbered in precinct order, and the CSV leads each unit to its ballot after numbers have been retired.
