@@ -792,3 +792,32 @@ test "a line break in a precinct's id can't add a line to the heading" with scen
       == "0 styles for 1 split in precinct P\u{fffd}5"
   })
 }
+
+// Gives a map file a `note` column, which is empty but for the last rows.
+fn with_notes(file: Str, notes: [Str]) -> Text {
+  lines = file.lines()
+  var text = "{lines[0]},note\n"
+  for line in lines[1..lines.size - notes.size] { text.add("{line},\n") }
+  for at, line in lines.last_items(notes.size) { text.add("{line},{notes[at]}\n") }
+  text
+}
+
+test "ditto marks can't swallow a row of either map file" with scenarios {
+  (file, line) = each((InputFile.districts, 18), (InputFile.precincts, 8))
+  with_example(() => {
+    write_file(file.path, with_notes(file.text, ["checked", `"`, `"`]))
+    expect run_command("e p d") == CommandResult {
+      exit_code: 2,
+      stderr: "ballot-styles: {file.path}: line {line}: a cell in an ignored column has a line break, so it may hide a row: look for a ditto mark or a stray quote\n",
+    }
+  })
+}
+
+test "a note may have commas, and ditto marks as a spreadsheet writes them" with scenarios {
+  file = each(InputFile.districts, InputFile.precincts)
+  with_example(() => {
+    noted = with_notes(file.text, [`"Elm St, north"`, `""""`, `""""`])
+    write_file(file.path, noted.replace("\n", "\r\n"))
+    expect run_command("e p d") == CommandResult { stdout: styles }
+  })
+}
