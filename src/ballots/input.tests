@@ -220,3 +220,72 @@ test "a row with a cell too many or too few is refused" (file: Export) {
     "precinct",
   ) fails Malformed { message: "a row has a different number of cells than the header, on line 2" }
 }
+
+// What someone may type in a note without thinking of CSV's rules.
+table Jotting | text: Str         | is_whole_cell: Bool {
+  nothing     | ""                | true
+  quoted      | `"Elm St, north"` | true
+  ditto       | `"`               | false
+  opening     | `"Old Town`       | false
+  inches      | `pipe 12"`        | false
+}
+
+// A row of the two ids, with a note before, between or after them.
+fn noted_row(area: Text, unit: Text, note: Text, note_at: Int) -> Text {
+  var cells: List<Text> = [area, unit]
+  cells.insert(note_at, note)
+  cells.join(",")
+}
+
+test "whatever is typed in its notes, a map is read with all of its rows, or refused" (
+  notes: List<Jotting>,
+) {
+  note_at = each(0..3)
+  ending = each("\n", "\r\n")
+  var text = noted_row("district", "unit", "note", note_at), expected = Areas()
+  for at, note in notes {
+    text += ending + noted_row("school", "{at}", note.text, note_at)
+    expected.get_or_insert("school", Set()).add("{at}")
+    found = read_areas(text, "district") catch _ {
+      expect notes[..at + 1].any(typed => not typed.is_whole_cell)
+      continue
+    }
+
+    expect found == expected
+  }
+}
+
+// A piece of a cell that's properly quoted.
+table Piece | text: Str  | is_line_break: Bool {
+  word      | "Elm"      | false
+  comma     | ","        | false
+  quote     | `""`       | false
+  tab       | "\t"       | false
+  separator | "\u{2028}" | false
+  lf        | "\n"       | true
+  cr        | "\r"       | true
+}
+
+test "a line break is refused in a note, at its row's first line, but not in an id or the header" (
+  rows: List<(Piece, [Piece; 2])>,
+  heading: Piece,
+) {
+  note_at = each(0..3)
+  var text = noted_row("district", "unit", "\"my{heading.text}note\"", note_at) + "\n\n"
+  var expected = Areas()
+  for at, (in_id, in_note) in rows {
+    line = text.count("\n") + 1
+    id = "{at}{in_id.text}x"
+    note = in_note.map(piece => piece.text).join("")
+    text += noted_row("\"{id}\"", "\"{id}\"", "\"{note}\"", note_at) + "\n"
+    if in_note.any(piece => piece.is_line_break) {
+      expect read_areas(text, "district") fails Malformed(e)
+        and e.message.starts_with("line {line}: a cell in an ignored column has a line break")
+      return
+    }
+
+    unquoted = id.replace(`""`, `"`)
+    expected[unquoted] = Set.of([unquoted])
+    expect read_areas(text, "district") == expected
+  }
+}
