@@ -16,6 +16,7 @@ None.
 10. Listing a district in `other_districts` changes no split, ballot or number.
 11. A primary's plan lists each split exactly once for each group: the election's parties, and then `unaffiliated`.
 12. A precinct's part of a run lists every voter of that precinct, with the same style and ballot as in the whole run, and no other voter.
+13. No row of a map file is lost inside an ignored column: below the header, a cell there can't hold a CR or an LF.
 
 ## Other rules that a user would notice
 - Divisions are optional, so a district needn't be in one.

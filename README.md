@@ -22,6 +22,8 @@ It exits with 1 if the files have a gap, an overlap or another mistake, and then
 ### The files
 The precincts are CSV with the columns `precinct,unit`, and the districts with `district,unit`. There's a row for each unit of each area. Precincts can't overlap, and have to cover every district.
 
+Other columns are ignored, and may have commas and quotes. But below the header, **a line break in an ignored column is refused,** with exit 2, since two ditto marks (`"`) look like one cell that holds the rows between them. A line break in an id or in the header isn't refused, so a quote that's left open in the header can still hide the first rows.
+
 The election is JSON, as in [example/election.json](example/election.json):
 
 | Field | What it holds |
@@ -161,7 +163,7 @@ The proofs assume the claims of Stet's own libraries, and say nothing of a run t
 - Against the same model, for a precinct's part: the text's first line counts just what's printed, and the CSV has the whole run's header.
 - On generated elections: a refusal has a line for each district that isn't named, in the usual order.
 - On generated names: the letters that are read from sort names and alphabets, which names and ids look the same, and that the text report shows where each name ends.
-- On generated map files: ids that look the same, a second header, and other columns. The first is checked as a file is read, so a map that you build in code has its ids compared exactly.
+- On generated map files: ids that look the same, a second header, and other columns, including that no row is lost inside one. The first is checked as a file is read, so a map that you build in code has its ids compared exactly.
 - On generated plans, with groups or without, gaps in their numbers and ids that need quotes: the text report agrees with the CSV, the JSON and `style_for`, and the JSON reads back.
 - By examples: which problems a refusal lists and how they're worded, the order of precincts and districts, that styles are listed by number, how a precinct's splits are numbered, the rest of reading the files, including plans from before primaries, and the command.
 - At size: test/large.py checks every ballot of a county with 90,000 units and 10,000 styles, for which a run takes one or two seconds. A state with 520,000 units and 57,000 styles took 8 to 14 seconds, and up to 2.7 GB. The script also runs the map as a primary with four groups, and checks one precinct's part of it. The primary gives the county 27,000 styles in about two seconds, and gave the state 155,000 in 10 to 16 seconds, with up to 5 GB. Each rotating contest walks its jurisdiction's whole order. So with a contest for each precinct and `"count": "all"`, 5,000 precincts took under a second, but 20,000 took 18 seconds.

@@ -13,7 +13,7 @@ import ./spelling { as_seen }
 pub data Malformed { message: Text }
 
 // Reads CSV that has a row for each unit of each area. The header has to name the columns `unit`
-// and `area_column`, and any others are ignored.
+// and `area_column`, and any others are ignored, but their cells can't have a line break.
 pub fn read_areas(text: Str, area_column: Str) -> Areas fails Malformed {
   var areas = Areas()
   {
@@ -37,6 +37,17 @@ pub fn read_areas(text: Str, area_column: Str) -> Areas fails Malformed {
 
       area = area_ids.read(rows)
       areas.get_or_insert(area, Set()).add(unit_ids.read(rows))
+
+      // Two ditto marks are read as the quotes of one cell, which swallows the rows between them.
+      for at, cell in rows.row {
+        is_ignored = at != area_ids.at and at != unit_ids.at
+        if is_ignored and (cell.has('\n') or cell.has('\r')) {
+          fail bad_row(
+            rows,
+            "a cell in an ignored column has a line break, so it may hide a row: look for a ditto mark or a stray quote",
+          )
+        }
+      }
     }
   } catch csv.ParseError(e) {
     fail Malformed { message: "{e}" }
