@@ -1,9 +1,14 @@
 import random
 import ./helpers { contest }
 
-// Each candidate's name is also their sort name. Returns the names in order, or the problem.
+// Each candidate's name is also their sort name.
 fn arranged(order: NameOrder, names: Str) -> Text {
-  candidates = names.split_text(" / ").map(name => Candidate { name, sort_name: name })
+  arranged_by(order, names.split_text(" / ").map(name => (name, name)))
+}
+
+// Takes each name with its sort name. Returns the names in order, or the problem.
+fn arranged_by(order: NameOrder, people: [(Str, Str)]) -> Text {
+  candidates = people.map(((name, sort_name)) => Candidate { name, sort_name })
   sorted = order.arrange(Contest { ..contest("x", "city", ""), candidates }) catch refused {
     return refused.problems[0].text()
   }
@@ -67,6 +72,30 @@ test "sorting needs a sort name" {
     ..contest("x", "city", ""),
     candidates,
   }) fails Refused { problems: [:no_sort_name("x", "Ann Lee")] }
+}
+
+test "a sort name whose comma was forgotten is refused" {
+  drawn = NameOrder.alphabet("RWQOJMVAHBSGZXNTCIEKUPDYFL")
+  expect arranged_by(drawn, [("Al Leeds", "Leeds, Al"), ("Zoe Lee", "Lee, Zoe")])
+    == "Zoe Lee / Al Leeds"
+  expect arranged_by(drawn, [("Al Leeds", "Leeds, Al"), ("Zoe Lee", "Lee Zoe")])
+    == `contest x can't sort Zoe Lee, since its sort_name "Lee Zoe" doesn't match the name`
+}
+
+test "a sort name may differ in case, punctuation and later parts, and respell an accented name" {
+  expect arranged_by(:alphabetical, [
+    ("Eve O’Neil", "ONEIL, Eve"),
+    ("José Núñez", "Nunez, Jose"),
+    ("Bob King, Jr.", "King Jr, Robert"),
+    ("Ana de la Cruz", "De La Cruz, Ana"),
+  ]) == "Ana de la Cruz / Bob King, Jr. / José Núñez / Eve O’Neil"
+}
+
+test "a wrong sort name with an empty part, or a letter outside the alphabet, is refused for that" {
+  expect arranged_by(:alphabetical, [("Zoe Young", "Diaz,, Bo")])
+    == "contest x can't sort Zoe Young, whose sort_name is missing or has an empty part"
+  expect arranged_by(:alphabetical, [("Zoe Young", each("Peña, Bo", "Diaz, Iñigo"))])
+    == "contest x can't sort Zoe Young, since its jurisdiction's alphabet has no ñ"
 }
 
 const a_to_z: Str = "ABCDEFGHIJKLMNOPQRSTUVWXYZ"
