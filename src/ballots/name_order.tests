@@ -195,3 +195,24 @@ test "a stray comma either changes nothing, or is refused" (
       == (model_key(spelling) < model_key(rival))
   }
 }
+
+test "a sort name is refused just when its first part isn't in a name that's all ASCII" (
+  printed: Spelling,
+  sorted_as: Spelling,
+  seed: u64,
+) {
+  var letters = a_to_z.char_list(), rng = random.new(seed)
+  rng.shuffle(edit letters)
+  order = each(NameOrder.as_listed, :alphabetical, :alphabet(Text.from_chars(letters)))
+  (ending, is_ascii) =
+    each(("", true), (" (3)", true), ("ñ", false), (" 李", false), ("\u{200b}", false))
+  name = write_name(printed, letters, edit rng) + ending
+  sort_name = write_name(sorted_as, letters, edit rng)
+  is_in_name = model_key(printed).replace(",", "").contains(model_key([sorted_as[0]]))
+  expect arranged_by(order, [(name, sort_name)])
+    == if is_in_name or not is_ascii or order is :as_listed {
+      name
+    } else {
+      "contest x can't sort {name}, since its sort_name \"{sort_name}\" doesn't match the name"
+    }
+}
