@@ -40,6 +40,7 @@ None.
 - A contest is refused if it would be on no ballot, repeats an id or a name, or has a blank id, title or name. That goes by what a reader sees, so extra spaces, hidden characters and how an accent was typed don't count, and nor does a name's case: two names in one contest that differ only in case are refused. What's accepted is printed as it was typed.
 - Each split that votes on a rotating contest has to be at exactly one place in the order, even if the contest has no names to rotate. An order can't repeat a place, or name one that isn't on the map.
 - Sort names are compared part by part, at their commas, ignoring case, spaces, periods, plain hyphens, the apostrophes ' and ’, and commas at the end. A missing sort name, an empty part (as in `", Zed"`), a tie or a letter that's outside the alphabet, such as an accented one, is refused. An alphabet can't repeat a letter.
+- Only a contest's first unusable sort name is reported. It's reported as not matching the name only if it has no empty part and no letter outside the alphabet. Ties are looked for last.
 - Problems come in two rounds. Those with the map, the divisions and the election's own lists, including all about parties, come first, and then those with laying out each contest. The first round has a line for each district that isn't named, in the usual order of districts.
 - If a candidate's name has a slash, as a ticket's may, the text report gives each of that contest's names its own line.
 - The text report and the messages show a control character as U+FFFD. CSV and JSON are for programs, so they have ids as they are, with no marks against a spreadsheet's formulas.

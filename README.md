@@ -48,6 +48,15 @@ A jurisdiction first puts the names in a starting order:
 | `"alphabetical"` | By `sort_name`, A to Z |
 | `{"alphabet": "RWQOJMVAHBSGZXNTCIEKUPDYFL"}` | By `sort_name`, in an alphabet that was drawn by lot |
 
+Where names are sorted, **a sort name's first part has to appear, unbroken, in the candidate's name.** Both lose what sorting ignores (case, spaces, periods, plain hyphens and apostrophes), and the name loses its commas. So Zoe Lee can be sorted as `Lee, Zoe`, but not as `Lee Zoe`.
+
+    contest sheriff can't sort Zoe Young, since its sort_name "Diaz, Bo" doesn't match the name
+
+That check has limits:
+- **A wrong sort name can still pass,** and no output shows sort names, so proofread them in the election's file. Only the first part is checked, and it may be anywhere in the name, so `Lee, Ann` passes for Zoe Lee, and for Kathleen Young.
+- A name that still has a character outside ASCII isn't checked at all, so that Núñez can be sorted as Nunez. A hidden character, such as a zero-width space, counts too.
+- Any other name can't be respelled: St. John can't be sorted as Saint John.
+
 Case is dropped from sort names and alphabets by Unicode's default rules, whatever the language, so I counts as i, and ß as ss. **Turkish alphabets, and ones with ß, aren't supported.** An alphabet with ß, or with both I and İ, is refused for a repeated letter. A Turkish one in lower case is accepted, but sorts a capital I as i and not as ı.
 
 Then it rotates the names. The first place in `order` has the starting order, and at each later one the top name moves to the bottom.
@@ -125,7 +134,7 @@ The proofs are about the library, and take the election and the map as it's give
 - Two units share a split if they share a precinct and all their districts, and only then. No split is empty.
 - A split's ballot has each contest for its districts once, in the election's order, and no others. In a primary, a group gets only those that are nonpartisan or its own party's, so `unaffiliated` gets only the nonpartisan ones.
 - In a primary, `style_for` fails unless it's given one of the election's groups. Outside a primary, each split is listed for everyone.
-- A contest's names start in the order that its own jurisdiction's rule gives: as listed, from A to Z, or by the drawn alphabet. Sorted names never tie, and none is sorted by an empty part, as in `", Zed"`.
+- A contest's names start in the order that its own jurisdiction's rule gives: as listed, from A to Z, or by the drawn alphabet. Sorted names never tie, and none is sorted by an empty part, as in `", Zed"`, or by a sort name that was found not to match it.
 - The names are then rotated by that rule, whatever the voter's party, and none is lost or repeated. Each split that votes on a rotating contest has exactly one place in the rotation's order, so there's never a choice of who comes first.
 - No two styles have the same ballot or the same number. A style has at least one contest and one split, and its splits all have its ballot.
 - No unit is in two precincts, and every unit of a district is in a precinct. The districts of each division that you list cover its area exactly once, and nothing outside it.
@@ -140,8 +149,9 @@ The proofs are about the library, and take the election and the map as it's give
 - No contest's id, title or candidate's name is blank. Nothing repeats among the contests' ids, a contest's names, an alphabet's letters or a rotation's places.
 - Someone votes on each contest, and its names can be sorted if they have to be. If it rotates, each of its splits has exactly one place in the order.
 
-Both lists rely on two jobs that are **only tested.** A slip in either could put names in the wrong order, let a repeated name through or refuse a good election:
+Both lists rely on three jobs that are **only tested.** A slip in one could put names in the wrong order, let a repeated name through or refuse a good election:
 - Reading the letters from a sort name or a drawn alphabet: cutting the name at its commas, and dropping case, spaces and punctuation.
+- Telling whether a sort name matches its candidate's name.
 - Telling which ids, titles, names and parties look blank, or look the same.
 
 **Proved of a precinct's part** (see plan.stet, numbering.stet and proved.stet):
@@ -162,7 +172,7 @@ The proofs assume the claims of Stet's own libraries, and say nothing of a run t
 - Against the same model, on generated primaries: new styles are numbered by precinct, split and party order, a split is listed once under each of its styles with its groups in party order, and the text's first line counts it once. Over saved runs, primaries or not, each unit and group gets the model's number.
 - Against the same model, for a precinct's part: the text's first line counts just what's printed, and the CSV has the whole run's header.
 - On generated elections: a refusal has a line for each district that isn't named, in the usual order.
-- On generated names: the letters that are read from sort names and alphabets, which names and ids look the same, and that the text report shows where each name ends.
+- On generated names: the letters that are read from sort names and alphabets, which sort names match their names, which names and ids look the same, and that the text report shows where each name ends.
 - On generated map files: ids that look the same, a second header, and other columns, including that no row is lost inside one. The first is checked as a file is read, so a map that you build in code has its ids compared exactly.
 - On generated plans, with groups or without, gaps in their numbers and ids that need quotes: the text report agrees with the CSV, the JSON and `style_for`, and the JSON reads back.
 - By examples: which problems a refusal lists and how they're worded, the order of precincts and districts, that styles are listed by number, how a precinct's splits are numbered, the rest of reading the files, including plans from before primaries, and the command.

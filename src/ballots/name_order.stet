@@ -23,9 +23,11 @@ pub spec fn NameOrder.place_of(self, letter: Char) -> Int? {
 }
 
 pub spec fn NameOrder.can_sort(self, candidate: Candidate) -> Bool {
-  sort_parts(candidate) is some(parts) and every part in parts {
-    every letter in part { @place_of(letter) is not none }
-  }
+  sort_parts(candidate) is some(parts)
+    and fits_name(parts[0], candidate.name)
+    and every part in parts {
+      every letter in part { @place_of(letter) is not none }
+    }
 }
 
 // Keys compare as lists do: the first difference decides, and a list is before any that extends it.
@@ -152,10 +154,24 @@ fn NameOrder.sort_key(self, contest: Contest, candidate: Candidate, alphabet: [C
 
   parts = sort_parts(candidate)
     else fail Refused { problems: [:no_sort_name(contest.id, candidate.name)] }
-  parts.map(part => part.map(letter => {
+  key = parts.map(part => part.map(letter => {
     alphabet.find(letter)
       else fail Refused { problems: [:not_in_alphabet(contest.id, candidate.name, letter)] }
   }))
+
+  if not fits_name(parts[0], candidate.name) {
+    sort_name = candidate.sort_name else panic("only a sort name has parts")
+    fail Refused { problems: [:wrong_sort_name(contest.id, candidate.name, sort_name)] }
+  }
+
+  key
+}
+
+// A sort name's first part has to be in the name, or it may be left over from someone else's. A
+// name that isn't ASCII has to be respelled, as Nunez for Núñez, so anything fits that.
+fn fits_name(first_part: [Char], name: Str) -> Bool {
+  letters = Text.from_chars(letters_of(name))
+  not letters.bytes.is_ascii() or letters.contains(Text.from_chars(first_part))
 }
 
 // Returns the letters of each part of a sort name between commas, or none if one is left out.

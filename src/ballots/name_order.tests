@@ -150,15 +150,13 @@ test "names are sorted as they're spelled, in any alphabet, or refused just when
     :alphabetical
   }
 
-  // The printed names say nothing of the order.
+  // The printed names begin with a number, which says nothing of the order.
   var candidates = List<Candidate>(), by_key = List<(Text, Text)>()
   for at, spelling in spellings {
-    candidates.push(Candidate {
-      name: "#{at}",
-      sort_name: write_name(spelling, letters[first..], edit rng),
-    })
-
-    by_key.push((model_key(spelling), "#{at}"))
+    sort_name = write_name(spelling, letters[first..], edit rng)
+    name = "#{at} {sort_name}"
+    candidates.push(Candidate { name, sort_name })
+    by_key.push((model_key(spelling), name))
   }
 
   race = Contest { ..contest("x", "city", ""), candidates }
@@ -178,20 +176,22 @@ test "a stray comma either changes nothing, or is refused" (
   var rng = random.new(seed)
   letters = a_to_z.char_list()
   written = write_name(spelling, letters, edit rng)
-  other = Candidate { name: "other", sort_name: write_name(rival, letters, edit rng) }
+  name = "one {written}"
+  rival_written = write_name(rival, letters, edit rng)
+  other = Candidate { name: "other {rival_written}", sort_name: rival_written }
   var parts = written.split(',').map(part => "{part}")
   at = Int(position) % (parts.size + 1)
   parts.insert(at, each("", " ", " ."))
-  candidates = [Candidate { name: "one", sort_name: parts.join(",") }, other]
+  candidates = [Candidate { name, sort_name: parts.join(",") }, other]
   race = Contest { ..contest("x", "city", ""), candidates }
   if at < spelling.size {
     expect NameOrder.alphabetical.arrange(race) fails Refused {
-      problems: [:no_sort_name("x", "one")],
-    }
+      problems: [:no_sort_name("x", refused)],
+    } and refused == name
   } else if spelling == rival {
     expect NameOrder.alphabetical.arrange(race) fails Refused { problems: [:tied_names("x", _, _)] }
   } else {
-    expect (NameOrder.alphabetical.arrange(race)[0] == "one")
+    expect (NameOrder.alphabetical.arrange(race)[0] == name)
       == (model_key(spelling) < model_key(rival))
   }
 }

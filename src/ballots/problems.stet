@@ -19,6 +19,7 @@ pub type Problem =
   | unknown_jurisdiction(contest: Text, jurisdiction: Text)
   | no_sort_name(contest: Text, name: Text)
   | not_in_alphabet(contest: Text, name: Text, letter: Char)
+  | wrong_sort_name(contest: Text, name: Text, sort_name: Text)
   | tied_names(contest: Text, first: Text, second: Text)
   | repeated_letter(jurisdiction: Text, letter: Text)
   | unknown_precinct(jurisdiction: Text, precinct: Text)
@@ -63,6 +64,7 @@ pub Problem is Shown {
         "contest {contest} can't sort {name}, whose sort_name is missing or has an empty part"
       :not_in_alphabet(contest, name, letter) =>
         "contest {contest} can't sort {name}, since its jurisdiction's alphabet has no {letter}"
+      :wrong_sort_name(contest, name, sort_name) => "contest {contest} can't sort {name}, since its sort_name \"{sort_name}\" doesn't match the name"
       :tied_names(contest, first, second) =>
         "contest {contest} can't sort {first} and {second}, since their sort names tie"
       :repeated_letter(jurisdiction, letter) =>
