@@ -837,3 +837,45 @@ test "sort names aren't checked where names go as listed" with scenarios {
     expect run_command("e p d --precinct P3").stdout.ends_with(": Ann Lee / Zoe Young / Cy Park\n")
   })
 }
+
+test "a space after a name retires no number" with scenarios {
+  with_example(() => {
+    write_file("first", run_command("e p d --format json").stdout)
+    write_file("e", election.replace("Ann Lee", "Ann Lee "))
+    expect run_command("e p d --previous first")
+      == CommandResult { stdout: styles.replace("Ann Lee", "Ann Lee ") }
+  })
+}
+
+test "a retyped ballot is printed as it's now typed, and keeps its number unless its case changes"
+    with scenarios {
+  (title, number) = each(("School  Bond", 2), ("School bond", 3))
+  with_example(() => {
+    rules = `{"rotation": {"by": "precinct", "order": ["P1", "P2"]}}`
+    write_county_map("school,201\nschool,202\n")
+    write_county_election("", rules, [sheriff.replace("Bo", "Jos\u{e9}"), bond])
+    write_file("first", run_command("e p d --format json").stdout)
+    write_county_election("", rules, [
+      sheriff
+        .replace("Bo", "Jose\u{301}")
+        .replace("Sheriff", "Sher\u{200b}iff")
+        .replace("Ann Lee", "Ann  Lee "),
+      bond.replace("School Bond", title),
+    ])
+    expect run_command("e p d --previous first") == CommandResult {
+      stdout: """
+        2 styles for 2 splits
+
+        Style 1
+          Split P1.1 (2 units in county)
+          Sher\u{200b}iff [sheriff]: Ann  Lee  / Jose\u{301} Diaz
+
+        Style {number}
+          Split P2.1 (2 units in county, school)
+          Sher\u{200b}iff [sheriff]: Jose\u{301} Diaz / Ann  Lee\u{20}
+          {title} [bond]
+
+        """,
+    }
+  })
+}

@@ -54,6 +54,13 @@ test "a previous plan whose numbers contradict each other is refused" {
   expect Numbering.of(plan) fails Refused { problems: [:damaged_numbering(_)] }
 }
 
+test "a previous plan with two ballots that look the same is refused" {
+  var plan = run([contest("x", "x", "A"), contest("y", "y", "A")])
+  plan.styles[1].ballot = plan.styles[0].ballot
+  plan.styles[1].ballot[0].title += " "
+  expect Numbering.of(plan) fails Refused { problems: [:damaged_numbering(2)] }
+}
+
 test "a next number that leaves no room is refused" {
   full = Plan { styles: [], without_ballot: [], next_number: Int.max_value() }
   expect run([contest("x", "x", "A")], full) fails Refused { problems: [:damaged_numbering(_)] }
