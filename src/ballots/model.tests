@@ -6,6 +6,7 @@ import ./ballot { Ballot, BallotContest }
 import ./coverage { Division }
 import ./election { Candidate, Contest, Election, Jurisdiction }
 import ./geography { Areas, Geography, Split }
+import ./helpers { retyped }
 import ./input
 import ./numbering { Numbering }
 import ./plan { Plan, UnknownGroup, UnknownUnit, generate }
@@ -474,6 +475,39 @@ test "over saved runs, primaries or not, each unit and group gets the model's ba
     saved = input.read_plan(report.as_json(plan))
     expect saved == plan
     previous = Numbering.of(saved)
+  }
+}
+
+// Names that are sorted stay as they are, since they have to match their sort names.
+fn retype(edit election: Election, edit rng: random.Rng) {
+  for edit contest in election.contests {
+    contest.id = retyped(contest.id, edit rng)
+    contest.title = retyped(contest.title, edit rng)
+    if election.jurisdictions[contest.jurisdiction].names is :as_listed {
+      for edit candidate in contest.candidates {
+        candidate.name = retyped(candidate.name, edit rng)
+      }
+    }
+  }
+}
+
+test "an election that's typed again for each run gets the model's numbers" (
+  extra: List<SoundUnit>,
+  first: Primary,
+  added: PartyRace,
+  seed: u64,
+) {
+  units = units_of(extra)
+  var previous = Numbering(), numbers = Map<Ballot, Int>(), next = 1, rng = random.new(seed)
+  for primary in [first, Primary { ..first, races: first.races + [added] }, first] {
+    var election = primary.election()
+    retype(edit election, edit rng)
+    plan = generate(election, map_of(units, 0), previous)
+    for (unit, group), number in primary.styles(units, edit numbers, edit next) {
+      expect plan.style_for(unit, group)?.number == number
+    }
+
+    previous = Numbering.of(input.read_plan(report.as_json(plan)))
   }
 }
 

@@ -1,6 +1,7 @@
-import ./election { Contest }
+import random
+import ./election { Candidate, Contest }
 import ./geography { Geography }
-import ./helpers { areas, contest, election_of, naming_all }
+import ./helpers { Spelling, areas, contest, election_of, naming_all, retyped }
 import ./plan { Style, generate }
 
 fn run(contests: [Contest], previous: Plan? = none) -> Plan {
@@ -28,6 +29,31 @@ test "any change to what's printed takes a new number" {
   was = contest("x", "x", "A B")
   changed = each(contest("x", "x", "B A"), contest("x", "x", "A"), Contest { ..was, title: "New" })
   expect outline(run([changed], run([was]))) == "2=x"
+}
+
+// The texts are an id, a title and then the names.
+fn contest_of(texts: [Text]) -> Contest {
+  candidates = texts[2..].map(name => Candidate { name })
+  Contest { ..contest(texts[0], "x", ""), title: texts[1], candidates }
+}
+
+test "however it's typed, a ballot keeps its number just when it reads the same" (
+  was: Spelling,
+  now: Spelling,
+  in_capitals: Bool,
+  seed: u64,
+) {
+  at = each(0..4)
+  var before: List<Text> = ["año 1", "Town Clerk", "Bo Muñoz", "Cy Park"], rng = random.new(seed)
+  before[at] = was.text
+  var after = copy before
+  after[at] = if in_capitals { now.text.upper_ascii() } else { now.text }
+  typed = after.map(text => retyped(text, edit rng))
+
+  first = run([contest_of(before.map(text => retyped(text, edit rng)))])
+  style = run([contest_of(typed)], first).styles[0]
+  expect style.number == if after == before { 1 } else { 2 }
+  expect [style.ballot[0].id, style.ballot[0].title] + style.ballot[0].candidates == typed
 }
 
 test "a retired number isn't used again, even several runs later" {

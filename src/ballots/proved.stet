@@ -8,6 +8,7 @@ import ./name_order { start_is_unique }
 import ./numbering { Numbering, is_numbered_well }
 import ./plan { Plan, generate }
 import ./primary { is_listed_well, splits_for }
+import ./spelling { as_seen }
 
 // No voter is left out of the plan, or listed in it twice. Outside a primary, the one group is
 // everyone.
@@ -171,6 +172,7 @@ pub proof fn divisions_hold_each_voter_once(
 
 // A plan can always be the next run's previous one. A ballot that was printed for it is then never
 // given out under another number, and nor is its number, or a retired one, given to another ballot.
+// That goes by what a voter sees, however it was typed.
 pub proof fn printed_ballots_stay_valid(
   first: (Election, Geography),
   second: (Election, Geography),
@@ -220,10 +222,21 @@ pub proof fn precincts_get_just_their_voters(
 pub spec fn keeps_numbers(was: Plan, now: Plan) -> Bool {
   now.next_number >= was.next_number and every style in now.styles {
     (every earlier in was.styles {
-      (style.number == earlier.number) == (style.ballot == earlier.ballot)
+      (style.number == earlier.number) == read_the_same(style.ballot, earlier.ballot)
     })
       and (style.number >= was.next_number
         or any earlier in was.styles { style.number == earlier.number })
+  }
+}
+
+pub spec fn read_the_same(ballot: [BallotContest], other: [BallotContest]) -> Bool {
+  ballot.size == other.size and every at, printed in ballot {
+    as_seen(printed.id) == as_seen(other[at].id)
+      and as_seen(printed.title) == as_seen(other[at].title)
+      and printed.candidates.size == other[at].candidates.size
+      and every line, name in printed.candidates {
+        as_seen(name) == as_seen(other[at].candidates[line])
+      }
   }
 }
 
