@@ -94,7 +94,11 @@ Styles are numbered from 1 by precinct, then split, then party order, however th
     out/ballot-styles example/election.json example/precincts.csv example/districts.csv --format json > first.json
     out/ballot-styles example/election.json example/precincts.csv example/districts.csv --format json --previous first.json > second.json
 
-An unchanged ballot keeps its number, whichever groups now get it, and whether or not either run is a primary. A new or changed one gets a number that was never used. The command keeps no record of its own, and trusts `--previous`. So always pass the latest run, since an older one would give its next numbers out again. And write to a new file, since the shell empties the output before the command starts.
+An unchanged ballot keeps its number, whichever groups now get it, and whether or not either run is a primary. A new or changed one gets a number that was never used.
+
+A ballot is unchanged if its contests' ids, titles and names differ only in extra spaces, hidden characters or how an accent was typed. It's printed as it's now typed. A change of case, an added accent or a space that splits a word takes a new number. A previous plan with two ballots that look the same is refused as damaged.
+
+The command keeps no record of its own, and trusts `--previous`. So always pass the latest run, since an older one would give its next numbers out again. And write to a new file, since the shell empties the output before the command starts.
 
 ### One precinct
 `--precinct ID` prints only that precinct's part of the run, in any format, with `--previous`, and in a primary:
@@ -136,10 +140,10 @@ The proofs are about the library, and take the election and the map as it's give
 - In a primary, `style_for` fails unless it's given one of the election's groups. Outside a primary, each split is listed for everyone.
 - A contest's names start in the order that its own jurisdiction's rule gives: as listed, from A to Z, or by the drawn alphabet. Sorted names never tie, and none is sorted by an empty part, as in `", Zed"`, or by a sort name that was found not to match it.
 - The names are then rotated by that rule, whatever the voter's party, and none is lost or repeated. Each split that votes on a rotating contest has exactly one place in the rotation's order, so there's never a choice of who comes first.
-- No two styles have the same ballot or the same number. A style has at least one contest and one split, and its splits all have its ballot.
+- No two styles have the same number, or ballots that look the same. A style has at least one contest and one split, and its splits all have its ballot.
 - No unit is in two precincts, and every unit of a district is in a precinct. The districts of each division that you list cover its area exactly once, and nothing outside it.
 - The election names every district on the map. So if a map gets styles, and a misspelled row then brings in a new district id, that map is refused.
-- A ballot that the previous plan had keeps its number. Any other gets that plan's `next_number` or a higher one. `next_number` never goes down, and is above every number in use. So no number passes to a different ballot, as long as each run is given the latest plan.
+- A ballot that looks the same as one of the previous plan's has that one's number. Any other gets that plan's `next_number` or a higher one. `next_number` never goes down, and is above every number in use. So no number passes to a ballot that looks different, as long as each run is given the latest plan.
 - The plan can be the next run's previous one: `Numbering.of` never refuses it.
 
 **Proved of refusals** (see `is_sound` in plan.stet): `generate` returns a plan if all of these hold, and refuses otherwise. The one exception is a previous plan whose `next_number` is so near 2^63 that the numbers could run out.
@@ -149,7 +153,7 @@ The proofs are about the library, and take the election and the map as it's give
 - No contest's id, title or candidate's name is blank. Nothing repeats among the contests' ids, a contest's names, an alphabet's letters or a rotation's places.
 - Someone votes on each contest, and its names can be sorted if they have to be. If it rotates, each of its splits has exactly one place in the order.
 
-Both lists rely on three jobs that are **only tested.** A slip in one could put names in the wrong order, let a repeated name through or refuse a good election:
+Both lists rely on three jobs that are **only tested.** A slip in one could put names in the wrong order, let a repeated name through, wrongly keep or retire a number, or refuse a good election:
 - Reading the letters from a sort name or a drawn alphabet: cutting the name at its commas, and dropping case, spaces and punctuation.
 - Telling whether a sort name matches its candidate's name.
 - Telling which ids, titles, names and parties look blank, or look the same.
@@ -169,10 +173,10 @@ The proofs assume the claims of Stet's own libraries, and say nothing of a run t
 
 **Only tested:**
 - Against a slow model, on generated elections with drawn alphabets and shuffled orders: the order of the map's rows changes nothing, nor does listing more districts in `other_districts`, new styles are numbered in precinct order, and the CSV leads each unit to its ballot after numbers have been retired.
-- Against the same model, on generated primaries: new styles are numbered by precinct, split and party order, a split is listed once under each of its styles with its groups in party order, and the text's first line counts it once. Over saved runs, primaries or not, each unit and group gets the model's number.
+- Against the same model, on generated primaries: new styles are numbered by precinct, split and party order, a split is listed once under each of its styles with its groups in party order, and the text's first line counts it once. Over saved runs, primaries or not, each unit and group gets the model's number, even if the election is typed again for each run.
 - Against the same model, for a precinct's part: the text's first line counts just what's printed, and the CSV has the whole run's header.
 - On generated elections: a refusal has a line for each district that isn't named, in the usual order.
-- On generated names: the letters that are read from sort names and alphabets, which sort names match their names, which names and ids look the same, and that the text report shows where each name ends.
+- On generated names: the letters that are read from sort names and alphabets, which sort names match their names, which names and ids look the same, which retyped ballots keep their numbers, and that the text report shows where each name ends.
 - On generated map files: ids that look the same, a second header, and other columns, including that no row is lost inside one. The first is checked as a file is read, so a map that you build in code has its ids compared exactly.
 - On generated plans, with groups or without, gaps in their numbers and ids that need quotes: the text report agrees with the CSV, the JSON and `style_for`, and the JSON reads back.
 - By examples: which problems a refusal lists and how they're worded, the order of precincts and districts, that styles are listed by number, how a precinct's splits are numbered, the rest of reading the files, including plans from before primaries, and the command.

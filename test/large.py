@@ -106,9 +106,11 @@ heading = "{:,} styles for {:,} splits\n"
 assert run("--format", "text").stdout.startswith(heading.format(len(ballots), split_count))
 
 # Run it again as a primary. DEM has every party contest, so its ballots keep their numbers, and LIB has none.
+# The party contests' titles are typed again, which retires no number.
 for at, contest in enumerate(contests):
     if at % 3:
         contest["parties"] = ["DEM", "REP"][:at % 3]
+        contest["title"] = "Of\u200bfice "
 with open("election.json", "w") as file:
     json.dump({**election, "parties": ["REP", "LIB", "DEM"]}, file)
 groups = ["REP", "LIB", "DEM", "unaffiliated"]

@@ -1,11 +1,13 @@
 // Keeps style numbers stable from one run to the next, so that printed ballots stay valid.
 pub module
 
-import ./ballot { Ballot }
+import ./ballot { Ballot, BallotContest, look_of }
 import ./plan { Plan }
 import ./problems { Refused }
+import ./spelling { as_seen }
 
-// The numbers of a run's ballots. Those below `next` that no ballot has are retired.
+// The numbers of a run's ballots, by their looks. Those below `next` that no ballot has are
+// retired.
 pub type Numbering { pub readonly numbers: Map<Ballot, Int>, pub readonly next: Int }
   claim @next >= 1
   claim is_one_to_one(@numbers, @next)
@@ -29,7 +31,7 @@ pub spec fn is_numbered_well(plan: Plan) -> Bool {
   plan.precinct is none
     and plan.next_number >= 1
     and plan.styles.all_distinct(style => style.number)
-    and plan.styles.all_distinct(style => style.ballot)
+    and plan.styles.all_distinct(style => look_of(style.ballot))
     and every style in plan.styles { 1 <= style.number < plan.next_number }
 }
 
@@ -37,12 +39,12 @@ pub spec fn is_numbered_well(plan: Plan) -> Bool {
 // one precinct's part, since every ballot that the part leaves out would lose its number.
 pub fn Numbering.of(plan: Plan) -> Numbering fails Refused {
   claim if succeeds {
-    every style in plan.styles { result.numbers.get(style.ballot) == style.number }
+    every style in plan.styles { result.numbers.get(look_of(style.ballot)) == style.number }
   }
 
   claim if succeeds {
-    every ballot, _ in result.numbers {
-      any style in plan.styles { style.ballot == ballot }
+    every look, _ in result.numbers {
+      any style in plan.styles { look_of(style.ballot) == look }
     }
   }
 
@@ -51,16 +53,17 @@ pub fn Numbering.of(plan: Plan) -> Numbering fails Refused {
 
   if plan.precinct is some(precinct) { fail Refused { problems: [:partial_plan(precinct)] } }
   if plan.next_number < 1 { fail damaged(plan.next_number) }
-  var numbers = Map<Ballot, Int>(), used = Set<Int>()
+  var numbers = Map<Ballot, Int>(), used = Set<Int>(), looks = Looks {}
   for done, style in plan.styles {
     invariant every _, number in numbers { used.has(number) }
     invariant every number: Int {
       used.has(number) == any earlier in plan.styles[..done] { earlier.number == number }
     }
 
-    is_repeat = used.has(style.number) or numbers.has(style.ballot)
+    look = looks.of(style.ballot)
+    is_repeat = used.has(style.number) or numbers.has(look)
     if is_repeat or not 1 <= style.number < plan.next_number { fail damaged(style.number) }
-    numbers[style.ballot] = style.number
+    numbers[look] = style.number
     used.add(style.number)
   }
 
@@ -69,14 +72,14 @@ pub fn Numbering.of(plan: Plan) -> Numbering fails Refused {
 
 fn damaged(number: Int) -> Refused { Refused { problems: [:damaged_numbering(number)] } }
 
-// A ballot that had a number still has it, and a new ballot has one that was never used.
+// A ballot that looks the same still has its number, and a new one has one that was never used.
 pub spec fn Numbering.allows(self, ballot: Ballot, number: Int) -> Bool {
-  if @numbers.get(ballot) is some(had) { number == had } else { number >= @next }
+  if @numbers.get(look_of(ballot)) is some(had) { number == had } else { number >= @next }
 }
 
 // Returns a number for each ballot, and the next number that's free after that.
 internal fn Numbering.assign(self, ballots: [Ballot]) -> (List<Int>, Int) fails Refused {
-  proved require ballots.all_distinct(ballot => ballot)
+  proved require ballots.all_distinct(ballot => look_of(ballot))
   claim if @next + ballots.size <= Int.max_value() { succeeds }
   claim if succeeds {
     (numbers, next) = result
@@ -86,12 +89,12 @@ internal fn Numbering.assign(self, ballots: [Ballot]) -> (List<Int>, Int) fails 
       and every at, number in numbers { 1 <= number < next and @allows(ballots[at], number) }
   }
 
-  var numbers = List<Int>(), next = @next
+  var numbers = List<Int>(), next = @next, looks = Looks {}
   for done, ballot in ballots {
     invariant numbers.size == done and next >= @next and numbers.all_distinct(number => number)
     invariant every at, number in numbers { 1 <= number < next and @allows(ballots[at], number) }
 
-    if @numbers.get(ballot) is some(had) {
+    if @numbers.get(looks.of(ballot)) is some(had) {
       numbers.push(had)
     } else {
       numbers.push(next)
@@ -100,4 +103,28 @@ internal fn Numbering.assign(self, ballots: [Ballot]) -> (List<Int>, Int) fails 
   }
 
   (numbers, next)
+}
+
+// Thousands of ballots print a contest in the same way, so its look is only worked out once.
+type Looks { known: Map<BallotContest, BallotContest> = Map() }
+  claim every printed, look in @known { look == printed.look() }
+
+fn Looks.of(edit self, ballot: [BallotContest]) -> Ballot {
+  claim result == look_of(ballot)
+
+  var look = Ballot()
+  for done, printed in ballot {
+    invariant look.size == done and every at in 0..done { look[at] == ballot[at].look() }
+
+    look.push(@known.get_or_insert_by(printed, () => tidied(printed)))
+  }
+
+  look
+}
+
+fn tidied(printed: BallotContest) -> BallotContest {
+  claim result == printed.look()
+
+  candidates = printed.candidates.map(name => as_seen(name))
+  BallotContest { id: as_seen(printed.id), title: as_seen(printed.title), candidates }
 }

@@ -4,13 +4,17 @@ pub module
 part plan_lemmas
 
 import json { Json }
-import ./ballot { Ballot, ballots_for, can_lay_out, is_ballot_for }
+import ./ballot {
+  Ballot, BallotContest, ballots_for, can_lay_out, is_ballot_for, look_is_what_is_read, look_of,
+  read_the_same,
+}
 import ./coverage { covers, overlap_nowhere, precinct_problems, precincts_tile }
 import ./election { Election }
 import ./geography { Geography, Split }
 import ./numbering { Numbering }
 import ./primary { is_listed_well, list_by_group, splits_for }
 import ./problems { Refused }
+import ./spelling { as_seen }
 import ./split_index { SplitIndex }
 
 // One distinct ballot, and the splits that vote on it.
@@ -197,8 +201,8 @@ pub fn generate(election: Election, map: Geography, previous: Numbering = Number
   // No rotation gives a place two turns.
   claim if succeeds { election.repeats_no_place() }
 
-  // No two styles have the same ballot, or the same number.
-  claim if succeeds { result.styles.all_distinct(style => style.ballot) }
+  // No two styles have the same ballot, or even one that looks the same, or the same number.
+  claim if succeeds { result.styles.all_distinct(style => look_of(style.ballot)) }
   claim if succeeds { result.styles.all_distinct(style => style.number) }
 
   // A ballot keeps its number, and no number that was ever used passes to another ballot.
@@ -222,6 +226,7 @@ pub fn generate(election: Election, map: Geography, previous: Numbering = Number
   index = SplitIndex(map.splits())
   check_input(election, map, index)
   (listings, ballots) = list_by_group(election, index.splits, ballots_for(election, index))
+  proof looks_tell_ballots_apart(listings, ballots, election, map, index.splits)
   plan = into_styles(listings, ballots, previous)
   proof order_keeps_groups(plan.splits(), listings)
   plan
@@ -249,6 +254,7 @@ fn check_input(election: Election, map: Geography, index: SplitIndex) fails Refu
 // New styles are numbered in the order of their first splits.
 fn into_styles(splits: [Split], ballots: [Ballot], previous: Numbering) -> Plan fails Refused {
   proved require splits.size == ballots.size
+  proved require are_told_by_look(ballots)
   claim if previous.next + splits.size <= Int.max_value() { succeeds }
   claim if succeeds {
     every split in splits { result.has_split(split) }
@@ -263,7 +269,7 @@ fn into_styles(splits: [Split], ballots: [Ballot], previous: Numbering) -> Plan 
     every style in result.styles { style.is_used() }
   }
 
-  claim if succeeds { result.styles.all_distinct(style => style.ballot) }
+  claim if succeeds { result.styles.all_distinct(style => look_of(style.ballot)) }
   claim if succeeds { result.styles.all_distinct(style => style.number) }
   claim if succeeds { result.continues(previous) }
 
@@ -292,13 +298,14 @@ fn in_number_order(styles: [Style]) -> List<Style> {
   claim is_permutation(result, styles)
   claim every style in result { styles.has(style) }
   claim every style in styles { result.has(style) }
-  claim result.all_distinct(style => style.ballot) == styles.all_distinct(style => style.ballot)
+  claim result.all_distinct(style => look_of(style.ballot))
+    == styles.all_distinct(style => look_of(style.ballot))
   claim result.all_distinct(style => style.number) == styles.all_distinct(style => style.number)
 
   sorted = styles.sorted_by(style => style.number)
 
   // Sorting keeps both kinds of key distinct.
-  proof permutation_distinct(sorted, styles, style => style.ballot)
+  proof permutation_distinct(sorted, styles, style => look_of(style.ballot))
   proof permutation_distinct(sorted, styles, style => style.number)
   sorted
 }

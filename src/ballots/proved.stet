@@ -1,6 +1,6 @@
 // The harms that `generate` never does. Most are stated of a voter's map unit and the raw input, so
 // that they don't rely on how the rules in the other modules are worded.
-import ./ballot { BallotContest, is_ballot_for, shows }
+import ./ballot { BallotContest, is_ballot_for, look_is_what_is_read, read_the_same, shows }
 import ./coverage { Division, overlap_nowhere }
 import ./election { Contest, Election }
 import ./geography { Geography, Split, are_all_apart, has_split_for, lies_in }
@@ -8,7 +8,6 @@ import ./name_order { start_is_unique }
 import ./numbering { Numbering, is_numbered_well }
 import ./plan { Plan, generate }
 import ./primary { is_listed_well, splits_for }
-import ./spelling { as_seen }
 
 // No voter is left out of the plan, or listed in it twice. Outside a primary, the one group is
 // everyone.
@@ -184,6 +183,8 @@ pub proof fn printed_ballots_stay_valid(
       and generate(second.0, second.1, numbering) returns now {
     keeps_numbers(was, now)
   }
+
+  look_is_what_is_read()
 }
 
 // A polling place can always get its part of a run. None of its voters is left out of that or
@@ -226,17 +227,6 @@ pub spec fn keeps_numbers(was: Plan, now: Plan) -> Bool {
     })
       and (style.number >= was.next_number
         or any earlier in was.styles { style.number == earlier.number })
-  }
-}
-
-pub spec fn read_the_same(ballot: [BallotContest], other: [BallotContest]) -> Bool {
-  ballot.size == other.size and every at, printed in ballot {
-    as_seen(printed.id) == as_seen(other[at].id)
-      and as_seen(printed.title) == as_seen(other[at].title)
-      and printed.candidates.size == other[at].candidates.size
-      and every line, name in printed.candidates {
-        as_seen(name) == as_seen(other[at].candidates[line])
-      }
   }
 }
 
