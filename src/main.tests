@@ -879,3 +879,12 @@ test "a retyped ballot is printed as it's now typed, and keeps its number unless
     }
   })
 }
+
+test "a second --precinct or --previous doesn't hide the first" with scenarios {
+  (option, first, second) = each(("--precinct", "P1", "P4"), ("--previous", "missing", "first"))
+  with_example(() => {
+    write_file("first", run_command("e p d --format json").stdout)
+    result = run_command("e p d --format csv {option} {first} {option} {second}")
+    expect result.exit_code == 2 and result.stdout == "" and result.stderr.contains(option)
+  })
+}
