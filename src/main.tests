@@ -888,3 +888,42 @@ test "a second --precinct or --previous doesn't hide the first" with scenarios {
     expect result.exit_code == 2 and result.stdout == "" and result.stderr.contains(option)
   })
 }
+
+table Given | option: Str  | value: Str {
+  p1        | "--precinct" | "P1"
+  p4        | "--precinct" | "P4"
+  first     | "--previous" | "first"
+  second    | "--previous" | "second"
+  as_csv    | "--format"   | "csv"
+  as_json   | "--format"   | "json"
+}
+
+// Each option may be joined to its value, and may come before the files.
+test "a command is refused just when it repeats --precinct or --previous" (
+  options: [(Given, Bool, Bool); 3],
+) with scenarios {
+  var command = "e p d"
+  for (given, is_joined, is_early) in options {
+    typed = "{given.option}{if is_joined { "=" } else { " " }}{given.value}"
+    command = if is_early { "{typed} {command}" } else { "{command} {typed}" }
+  }
+
+  with_example(() => {
+    for path in ["first", "second"] { write_file(path, small_plan) }
+    result = run_command(command)
+    if ["--precinct", "--previous"].first_where(name => command.count(name) > 1) is some(repeated) {
+      expect result.exit_code == 2 and result.stdout == ""
+      expect result.stderr.contains("{repeated} can only be given once")
+    } else {
+      expect result.exit_code == 0
+    }
+  })
+}
+
+test "the last --format counts, and doesn't hide another option's repeat" with scenarios {
+  with_example(() => {
+    command = "e p d --format csv --format text"
+    expect run_command(command) == CommandResult { stdout: styles }
+    expect run_command("{command} --precinct P1 --precinct P2").exit_code == 2
+  })
+}
