@@ -30,7 +30,7 @@ None.
 - Every district breaks a precinct, even one with no contest. Split numbers, as in P2.3, follow the splits' first units by byte order, and `--previous` doesn't keep them.
 - A ballot is its contests' ids, titles and names, in order, as a reader sees them. So a corrected spelling takes a new number, and so does a ballot that comes back after a run without it.
 - A precinct's part is never taken as the previous plan, which would break rule 6. It's refused even for a run with the same `--precinct`, or on a map with only that precinct.
-- If `--precinct` is given more than once, only the last counts.
+- If `--format` is given more than once, only the last counts.
 - A precinct with no units, which only a map that's built in code can have, isn't in the plan, so `for_precinct` doesn't know it.
 - Precincts and districts are sorted as people count, with P2 before P10. Ids are otherwise compared exactly, including case and leading zeros.
 - CSV ids are trimmed, and can't be blank. Two in one column can't differ only in their spaces, hidden characters or how an accent was typed.

@@ -17,7 +17,7 @@ That prints [example/styles.txt](example/styles.txt), which begins:
 
 `--format csv` prints each map unit's precinct, split and style, to join with a voter file. `--format json` prints everything.
 
-It exits with 1 if the files have a gap, an overlap or another mistake, and then lists those and prints no styles. It exits with 2 for a wrong option, an unknown `--precinct` or a file that it can't read or parse, and with 3 if output was lost.
+It exits with 1 if the files have a gap, an overlap or another mistake, and then lists those and prints no styles. It exits with 2 for a wrong option, an unknown `--precinct` or a file that it can't read or parse, and with 3 if output was lost. Giving `--precinct` or `--previous` more than once is a wrong option, even with the same value.
 
 ### The files
 The precincts are CSV with the columns `precinct,unit`, and the districts with `district,unit`. There's a row for each unit of each area. Precincts can't overlap, and have to cover every district.

@@ -29,6 +29,14 @@ Options is cli.Cli {
   precinct as "--precinct ID"
 }
 
+// std/cli keeps an option's last value, and its `reject_repeats` would refuse a second --format
+// too. Once it has accepted the command line, whatever looks like an option before `--` is one.
+fn is_repeated(option: Str) -> Bool {
+  args = Env.args()
+  end = args.find_where(arg => arg == "--") else args.size
+  args[..end].count(arg => arg == option or arg.starts_with("{option}=")) > 1
+}
+
 type Unreadable { message: Text }
 
 fn read_file<T: Owned>(file: cli.File, parse: fn(Str) -> T fails input.Malformed) -> T {
@@ -64,6 +72,13 @@ fn complain(message: Str) {
 
 fn main() -> u8 {
   options = cli.read<Options>("ballot-styles") catch e { return cli.report(e) }
+  for option in ["--precinct", "--previous"] {
+    if is_repeated(option) {
+      complain("{option} can only be given once")
+      return 2
+    }
+  }
+
   output = run(options) catch failure {
     match failure {
       Refused(refused) => {

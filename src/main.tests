@@ -921,9 +921,20 @@ test "a command is refused just when it repeats --precinct or --previous" (
 }
 
 test "the last --format counts, and doesn't hide another option's repeat" with scenarios {
+  earlier = each("csv", "pdf")
   with_example(() => {
-    command = "e p d --format csv --format text"
+    command = "e p d --format {earlier} --format text"
     expect run_command(command) == CommandResult { stdout: styles }
     expect run_command("{command} --precinct P1 --precinct P2").exit_code == 2
+  })
+}
+
+test "a value or a file that's named like an option doesn't repeat it" with scenarios {
+  with_example(() => {
+    write_file("--previous", run_command("e p d --format json").stdout)
+    write_file("--precinct", districts)
+    expect run_command("e p --previous=--previous --precinct P4 -- --precinct")
+      == run_command("e p d --precinct P4")
+    expect run_command("e p d --precinct P1 --format -- --format csv --precinct P4").exit_code == 2
   })
 }
