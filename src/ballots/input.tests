@@ -289,3 +289,21 @@ test "a line break is refused in a note, at its row's first line, but not in an 
     expect read_areas(text, "district") == expected
   }
 }
+
+test "a column is found whatever the case of A to Z, in the header or in the name that's asked for" {
+  expect read_areas("{each("Ward", "ward", "WARD")},unit\nW1,101\n", each("Ward", "ward", "WARD"))
+    == areas("W1: 101")
+  name = each("VTDST20", "SECCIÓN")
+  expect read_areas("{name},unit\n001,101\n", name) == areas("001: 101")
+}
+
+test "a column that's missing or repeated is named as it was asked for" {
+  expect read_areas("Ward,ward,unit\nW1,W2,101\n", "Ward") fails Malformed {
+    message: "the header has more than one column named Ward",
+  }
+
+  // The case of other letters counts.
+  expect read_areas("sección,unit\n001,101\n", "SECCIÓN") fails Malformed {
+    message: "the header has no column named SECCIÓN",
+  }
+}
