@@ -127,7 +127,7 @@ Copy src/ballots/ into your project, and add the line `folder src/ballots restri
 | `Plan.for_precinct(id)` | Returns one precinct's part, as a `Plan` whose `precinct` is set, or fails with `UnknownPrecinct` |
 | `Numbering.of(plan)` | Makes a `previous` from an earlier plan. It refuses a precinct's part |
 | `Geography.splits()` | Derives the splits alone |
-| `input.read_areas`, `read_election`, `read_plan` | Parse the files' text |
+| `input.read_areas`, `read_election`, `read_plan` | Parse the files' text. `read_areas` is told which column has the areas, and ignores the case of A to Z in that name, as in the header |
 | `report.as_text`, `as_csv`, `as_json` | Write a plan. If the map may be empty, pass `election.is_primary()` to `as_csv` too, for its header |
 
 ## What's proved, and what's tested

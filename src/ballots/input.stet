@@ -71,8 +71,9 @@ type IdColumn {
 }
 
 fn IdColumn.new(header: [Text], name: Str) -> IdColumn {
-  at = header.find(name) else fail Malformed { message: "the header has no column named {name}" }
-  if header[at + 1..].has(name) {
+  key = name.lower_ascii()  // The header is in lower case by now.
+  at = header.find(key) else fail Malformed { message: "the header has no column named {name}" }
+  if header[at + 1..].has(key) {
     fail Malformed { message: "the header has more than one column named {name}" }
   }
 
