@@ -81,6 +81,7 @@ proof fn used_styles_hold_precinct(own: [Style], styles: [Style], precinct: Text
   }
 }
 
+// No two different ballots look the same, so they can be numbered by their looks.
 spec fn are_told_by_look(ballots: [Ballot]) -> Bool {
   every ballot in ballots {
     every other in ballots { ballot == other or look_of(ballot) != look_of(other) }
@@ -95,6 +96,8 @@ spec fn is_from(printed: BallotContest, election: Election) -> Bool {
   }
 }
 
+// An election has no two contests whose ids look the same, and a contest has no two such names. So
+// its ballots only ever spell each in one way.
 proof fn looks_tell_ballots_apart(
   listings: [Split],
   ballots: [Ballot],
