@@ -1,7 +1,7 @@
 # Notes
 
 ## Open questions about the spec
-None.
+- Should a line break in a map file's header be refused too? It's allowed, so if the header is `district,unit,"` and the next row is `school,203,"`, that row becomes a column's name, and is lost.
 
 ## Rules that must always hold
 1. Every voter is in exactly one split, with those of their precinct who share all the same districts.
