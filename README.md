@@ -180,4 +180,4 @@ The proofs assume the claims of Stet's own libraries, and say nothing of a run t
 - On generated map files: ids that look the same, a second header, and other columns, including that no row is lost inside one. The first is checked as a file is read, so a map that you build in code has its ids compared exactly.
 - On generated plans, with groups or without, gaps in their numbers and ids that need quotes: the text report agrees with the CSV, the JSON and `style_for`, and the JSON reads back.
 - By examples: which problems a refusal lists and how they're worded, the order of precincts and districts, that styles are listed by number, how a precinct's splits are numbered, the rest of reading the files, including plans from before primaries, and the command.
-- At size: test/large.py checks every ballot of a county with 90,000 units and 10,000 styles, for which a run takes one or two seconds. A state with 520,000 units and 57,000 styles took 8 to 14 seconds, and up to 2.7 GB. The script also runs the map as a primary with four groups, and checks one precinct's part of it. The primary gives the county 27,000 styles in about two seconds, and gave the state 155,000 in 10 to 16 seconds, with up to 5 GB. Each rotating contest walks its jurisdiction's whole order. So with a contest for each precinct and `"count": "all"`, 5,000 precincts took under a second, but 20,000 took 18 seconds.
+- At size: test/large.py checks every ballot of a county with 90,000 units and 10,000 styles, for which a run takes one or two seconds. A state with 520,000 units and 57,000 styles took 8 to 14 seconds, and up to 2.7 GB. The script also runs the map as a primary with four groups, and checks one precinct's part of it. The primary gives the county 27,000 styles in about two seconds, and gave the state 155,000 in 14 to 20 seconds, with up to 5 GB. Each rotating contest walks its jurisdiction's whole order. So with a contest for each precinct and `"count": "all"`, 5,000 precincts took under a second, but 20,000 took 18 seconds.
