@@ -2,25 +2,22 @@
 import json
 import random
 import server/scenarios { CommandResult, run_command, start_command, write_file }
-
-const election: Str = embed "../example/election.json"
-const precincts: Str = embed "../example/precincts.csv"
-const districts: Str = embed "../example/districts.csv"
-const styles: Str = embed "../example/styles.txt"
-
-// Runs a test's commands on a machine that has the example's files, as e, p and d.
-fn with_example(scene: fn()) {
-  scenarios.run(
-    main,
-    autostart: false,
-    files: [("e", election), ("p", precincts), ("d", districts)],
-    scene,
-  )
+import ./command_tests/inputs {
+  MapFiles, bond, dem_governor, example_districts, example_election, example_map, example_precincts,
+  example_styles, judge, mayor, refusal, rep_governor, sheriff, three_way_sheriff,
 }
+
+// Runs a test's commands on a machine that has the files e, p and d.
+pub fn with_files(election: Str, map: MapFiles, scene: fn()) {
+  files: List<(Str, [u8])> = [("e", election), ("p", map.precincts), ("d", map.districts)]
+  scenarios.run(main, autostart: false, files: files, scene)
+}
+
+pub fn with_example(scene: fn()) { with_files(example_election, example_map, scene) }
 
 test "the example's styles are printed" with scenarios {
   with_example(() => {
-    expect run_command("e p d") == CommandResult { stdout: styles }
+    expect run_command("e p d") == CommandResult { stdout: example_styles }
   })
 }
 
@@ -67,47 +64,6 @@ test "each format has the splits with no ballot too" with scenarios {
   })
 }
 
-test "after a correction, only the ballots that changed get new numbers" with scenarios {
-  with_example(() => {
-    write_file("first", run_command("e p d --format json").stdout)
-    write_file("e", election.replace("Dev Rao", "Devi Rao"))
-    report = run_command("e p d --previous first").stdout
-    expect report.lines().filter(line => line.starts_with("Style")).join(", ")
-      == "Style 1, Style 4, Style 5, Style 6, Style 7"
-  })
-}
-
-test "once numbers are retired, the CSV still has the numbers of the report" with scenarios {
-  with_example(() => {
-    write_file("first", run_command("e p d --format json").stdout)
-    write_file("e", election.replace("Dev Rao", "Devi Rao"))
-    expect run_command("e p d --previous first --format csv").stdout == """
-      unit,precinct,split,style
-      101,P1,P1.1,1
-      102,P1,P1.1,1
-      203,P2,P2.3,4
-      301,P3,P3.1,5
-      302,P3,P3.1,5
-      401,P4,P4.1,5
-      201,P2,P2.1,6
-      202,P2,P2.2,7
-
-      """
-  })
-}
-
-test "each run's JSON carries the numbers on, so a ballot that comes back gets a new one"
-    with scenarios {
-  with_example(() => {
-    write_file("first", run_command("e p d --format json").stdout)
-    write_file("changed", election.replace("Dev Rao", "Devi Rao"))
-    write_file("second", run_command("changed p d --format json --previous first").stdout)
-    third = json.parse(run_command("e p d --format json --previous second").stdout)
-    expect third.at("styles").items().map(style => style.at("number").int()) == [1, 4, 5, 8, 9]
-    expect third.at("next_number").int() == 10
-  })
-}
-
 fn shuffle_rows(text: Str, seed: u64) -> Text {
   var lines = text.lines(), rng = random.new(seed)
   rng.shuffle(edit lines[1..])
@@ -118,23 +74,15 @@ test "the order of the files' rows changes no output" (seed: u64, format: Format
   with_example(() => {
     command = "e p d --format {format.name}"
     expected = run_command(command).stdout
-    write_file("p", shuffle_rows(precincts, seed))
-    write_file("d", shuffle_rows(districts, seed))
+    write_file("p", shuffle_rows(example_precincts, seed))
+    write_file("d", shuffle_rows(example_districts, seed))
     expect run_command(command) == CommandResult { stdout: expected }
-  })
-}
-
-test "an empty previous file doesn't pass for a first run" with scenarios {
-  with_example(() => {
-    write_file("first", "")
-    result = run_command("e p d --previous first")
-    expect result.exit_code == 2 and result.stdout == ""
   })
 }
 
 test "every gap and overlap is reported, and no style is printed" with scenarios {
   with_example(() => {
-    write_file("d", districts.replace("ward-1,101", "ward-1,201") + "school,999\n")
+    write_file("d", example_districts.replace("ward-1,101", "ward-1,201") + "school,999\n")
     expect run_command("e p d") == CommandResult {
       exit_code: 1,
       stderr: """
@@ -147,11 +95,6 @@ test "every gap and overlap is reported, and no style is printed" with scenarios
     }
   })
 }
-
-const sheriff: Str = `{"id": "sheriff", "title": "Sheriff", "jurisdiction": "county", "districts": ["county"], "candidates": [{"name": "Ann Lee"}, {"name": "Bo Diaz"}]}`
-
-const bond: Str =
-  `{"id": "bond", "title": "School Bond", "jurisdiction": "county", "districts": ["school"]}`
 
 // A county of four units, whose districts file ends with `rows`.
 fn write_county_map(rows: Str) {
@@ -167,13 +110,6 @@ fn write_county_election(fields: Str = "", rules: Str = "\{}", contests: [Str] =
       \{{fields} "jurisdictions": \{"county": {rules}}, "contests": [{contests.join(", ")}]}
       """,
   )
-}
-
-fn refusal(problem: Str) -> CommandResult {
-  CommandResult {
-    exit_code: 1,
-    stderr: "ballot-styles: {problem}\nballot-styles: found 1 problem, so no styles were issued\n",
-  }
 }
 
 test "one of other_districts still breaks precincts, and may have a contest" with scenarios {
@@ -216,7 +152,7 @@ test "a misspelled district can't take a contest from its voters" with scenarios
   (id, typed, unit) =
     each(("school", "School", 203), ("school", "shcool", 203), ("county", "County", 401))
   with_example(() => {
-    write_file("d", districts.replace("{id},{unit}", "{typed},{unit}"))
+    write_file("d", example_districts.replace("{id},{unit}", "{typed},{unit}"))
     expect run_command("e p d") == refusal(unnamed(typed))
   })
 }
@@ -269,12 +205,6 @@ test "a division or a rotation is enough to name a district" with scenarios {
     }
   })
 }
-
-const dem_governor: Str = `{"id": "gov-d", "title": "Governor", "jurisdiction": "county", "districts": ["county"], "parties": ["DEM"], "candidates": [{"name": "Ann Lee"}, {"name": "Bo Diaz"}]}`
-
-const rep_governor: Str = `{"id": "gov-r", "title": "Governor", "jurisdiction": "county", "districts": ["county"], "parties": ["REP"], "candidates": [{"name": "Cy Park"}, {"name": "Di Ross"}, {"name": "Ed Wu"}]}`
-
-const judge: Str = `{"id": "judge", "title": "Judge", "jurisdiction": "county", "districts": ["county"], "candidates": [{"name": "Flo Kim"}, {"name": "Gus Orr"}]}`
 
 const committee: Str = `{"id": "committee", "title": "Party Committee", "jurisdiction": "county", "districts": ["school"], "parties": ["DEM"], "candidates": [{"name": "Hal Fox"}]}`
 
@@ -418,75 +348,6 @@ test "in a primary's JSON, each listed split ends with its groups" with scenario
   })
 }
 
-test "a plan that was saved before primaries keeps its numbers in one" with scenarios {
-  with_example(() => {
-    write_primary(`["DEM"]`, [dem_governor, judge, bond])
-    write_file(
-      "first",
-      `{"styles": [{"number": 1, "ballot": [{"id": "judge", "title": "Judge", "candidates": ["Flo Kim", "Gus Orr"]}], "splits": [{"precinct": "P1", "number": 1, "districts": ["county"], "units": ["101", "102"]}, {"precinct": "P2", "number": 1, "districts": ["county"], "units": ["201"]}]}, {"number": 2, "ballot": [{"id": "judge", "title": "Judge", "candidates": ["Flo Kim", "Gus Orr"]}, {"id": "bond", "title": "School Bond", "candidates": []}], "splits": [{"precinct": "P2", "number": 2, "districts": ["county", "school"], "units": ["202"]}]}], "without_ballot": [], "next_number": 3}`,
-    )
-    expect run_command("e p d --previous first") == CommandResult {
-      stdout: """
-        4 styles for 3 splits
-
-        Style 1
-          Split P1.1 (2 units in county) for unaffiliated
-          Split P2.1 (1 unit in county) for unaffiliated
-          Judge [judge]: Flo Kim / Gus Orr
-
-        Style 2
-          Split P2.2 (1 unit in county, school) for unaffiliated
-          Judge [judge]: Flo Kim / Gus Orr
-          School Bond [bond]
-
-        Style 3
-          Split P1.1 (2 units in county) for DEM
-          Split P2.1 (1 unit in county) for DEM
-          Governor [gov-d]: Ann Lee / Bo Diaz
-          Judge [judge]: Flo Kim / Gus Orr
-
-        Style 4
-          Split P2.2 (1 unit in county, school) for DEM
-          Governor [gov-d]: Ann Lee / Bo Diaz
-          Judge [judge]: Flo Kim / Gus Orr
-          School Bond [bond]
-
-        """,
-    }
-  })
-}
-
-test "a primary's unchanged ballots keep their numbers when the party order changes"
-    with scenarios {
-  with_example(() => {
-    write_primary(`["DEM", "REP"]`, [dem_governor, rep_governor, bond])
-    write_file("first", run_command("e p d --format json").stdout)
-    write_primary(`["REP", "DEM"]`, [
-      dem_governor,
-      rep_governor.replace(`, {"name": "Ed Wu"}`, ""),
-      bond,
-    ])
-    expect run_command("e p d --format csv --previous first") == CommandResult {
-      stdout: """
-        unit,precinct,split,party,style
-        101,P1,P1.1,DEM,1
-        102,P1,P1.1,DEM,1
-        201,P2,P2.1,DEM,1
-        202,P2,P2.2,DEM,3
-        202,P2,P2.2,unaffiliated,5
-        101,P1,P1.1,REP,6
-        102,P1,P1.1,REP,6
-        201,P2,P2.1,REP,6
-        202,P2,P2.2,REP,7
-        101,P1,P1.1,unaffiliated,
-        102,P1,P1.1,unaffiliated,
-        201,P2,P2.1,unaffiliated,
-
-        """,
-    }
-  })
-}
-
 test "a misspelled party is refused, and so is one that looks like unaffiliated" with scenarios {
   with_example(() => {
     write_primary(`["DEM", "REP"]`, [dem_governor.replace("DEM", "Dem"), rep_governor, bond])
@@ -502,7 +363,7 @@ test "an election whose list of parties is empty isn't a primary" with scenarios
   command = "e p d --format {each(Format.all).name}"
   with_example(() => {
     expected = run_command(command).stdout
-    write_file("e", election.replace(`"divisions"`, `"parties": [], "divisions"`))
+    write_file("e", example_election.replace(`"divisions"`, `"parties": [], "divisions"`))
     expect run_command(command) == CommandResult { stdout: expected }
   })
 }
@@ -530,15 +391,15 @@ test "a file that can't be read is named" with scenarios {
 
 test "a line break in a name can't add a line to the report" with scenarios {
   with_example(() => {
-    write_file("e", election.replace("Ann Lee", `Ann\nLee`))
+    write_file("e", example_election.replace("Ann Lee", `Ann\nLee`))
     expect run_command("e p d")
-      == CommandResult { stdout: styles.replace("Ann Lee", "Ann\u{fffd}Lee") }
+      == CommandResult { stdout: example_styles.replace("Ann Lee", "Ann\u{fffd}Lee") }
   })
 }
 
 test "a line break in an id can't add a line to the messages" with scenarios {
   with_example(() => {
-    write_file("d", districts + "school,\"9\n9\"\n")
+    write_file("d", example_districts + "school,\"9\n9\"\n")
     expect run_command("e p d").stderr.lines()[0]
       == "ballot-styles: gap: no precinct has unit 9\u{fffd}9 (in school)"
   })
@@ -553,9 +414,9 @@ test "lost output is a failure" with scenarios {
 }
 
 table InputFile | path: Str | text: Str {
-  election      | "e"       | election
-  precincts     | "p"       | precincts
-  districts     | "d"       | districts
+  election      | "e"       | example_election
+  precincts     | "p"       | example_precincts
+  districts     | "d"       | example_districts
 }
 
 // Changes one byte of a file, or cuts the file there.
@@ -575,10 +436,6 @@ test "damaged input gives styles or a message, and never both or a crash" (
     expect result.stderr.is_empty() == (result.exit_code == 0)
   })
 }
-
-const three_way_sheriff: Str = `{"id": "sheriff", "title": "Sheriff", "jurisdiction": "county", "districts": ["county"], "candidates": [{"name": "Ann Lee"}, {"name": "Bo Diaz"}, {"name": "Cy Park"}]}`
-
-const mayor: Str = `{"id": "mayor", "title": "Mayor", "jurisdiction": "county", "districts": ["city"], "candidates": [{"name": "Eve Stone"}, {"name": "Dev Rao"}]}`
 
 // P1 shares a style with P10, P2 has three splits, and P11 is in no district.
 fn write_five_precincts(fields: Str = "", contests: [Str] = [three_way_sheriff, mayor, bond]) {
@@ -718,50 +575,6 @@ test "a precinct's part of a primary has every group" with scenarios {
   })
 }
 
-test "after a correction, a precinct's styles are numbered as in the whole run" with scenarios {
-  with_example(() => {
-    write_five_precincts()
-    write_file("first", run_command("e p d --format json").stdout)
-    write_five_precincts(contests: [three_way_sheriff, mayor, bond.replace("Bond", "Levy")])
-    expect run_command("e p d --previous first --precinct P2") == CommandResult {
-      stdout: """
-        3 styles for 3 splits in precinct P2
-
-        Style 2
-          Split P2.1 (1 unit in city, county)
-          Sheriff [sheriff]: Bo Diaz / Cy Park / Ann Lee
-          Mayor [mayor]: Eve Stone / Dev Rao
-
-        Style 6
-          Split P2.2 (1 unit in city, county, school)
-          Sheriff [sheriff]: Bo Diaz / Cy Park / Ann Lee
-          Mayor [mayor]: Eve Stone / Dev Rao
-          School Levy [bond]
-
-        Style 7
-          Split P2.3 (1 unit in county, school)
-          Sheriff [sheriff]: Bo Diaz / Cy Park / Ann Lee
-          School Levy [bond]
-
-        """,
-    }
-  })
-}
-
-test "a precinct's JSON names it, and can't be the previous run" with scenarios {
-  options = each("", "--precinct P10", "--precinct P2", "--precinct p2")
-  with_example(() => {
-    write_five_precincts()
-    expected = `{"styles":[{"number":1,"ballot":[{"id":"sheriff","title":"Sheriff","candidates":["Ann Lee","Bo Diaz","Cy Park"]}],"splits":[{"precinct":"P10","number":1,"districts":["county"],"units":["401"]}]}],"without_ballot":[],"next_number":6,"precinct":"P10"}`
-    first = run_command("e p d --format json --precinct P10")
-    expect first == CommandResult { stdout: "{json.pretty(expected)}\n" }
-    write_file("first", first.stdout)
-    expect run_command("e p d --previous first {options}") == refusal(
-      "the previous plan has only precinct P10, so other ballots would lose their numbers: use the whole run's plan"
-    )
-  })
-}
-
 test "an id that isn't exactly a precinct's is named, and nothing is printed" with scenarios {
   id = each("p2", "P", " P2", "P2.1", "")
   format = each(Format.all)
@@ -778,7 +591,7 @@ test "a run that fails does so in the same way for any precinct, known or not" w
   (command, exit_code) = each(("e p gap", 1), ("e p missing", 2))
   id = each("P1", "p2")
   with_example(() => {
-    write_file("gap", districts + "school,999\n")
+    write_file("gap", example_districts + "school,999\n")
     whole = run_command(command)
     expect whole.exit_code == exit_code
     expect run_command("{command} --precinct {id}") == whole
@@ -787,7 +600,7 @@ test "a run that fails does so in the same way for any precinct, known or not" w
 
 test "a line break in a precinct's id can't add a line to the heading" with scenarios {
   with_example(() => {
-    write_file("p", precincts + "\"P\n5\",501\n")
+    write_file("p", example_precincts + "\"P\n5\",501\n")
     expect run_command("e p d --precinct 'P\n5'").stdout.lines()[0]
       == "0 styles for 1 split in precinct P\u{fffd}5"
   })
@@ -818,13 +631,13 @@ test "a note may have commas, and ditto marks as a spreadsheet writes them" with
   with_example(() => {
     noted = with_notes(file.text, [`"Elm St, north"`, `""""`, `""""`])
     write_file(file.path, noted.replace("\n", "\r\n"))
-    expect run_command("e p d") == CommandResult { stdout: styles }
+    expect run_command("e p d") == CommandResult { stdout: example_styles }
   })
 }
 
 test "a sort name that was left over from another candidate is refused" with scenarios {
   with_example(() => {
-    write_file("e", election.replace("Bo Diaz", "Zoe Young"))
+    write_file("e", example_election.replace("Bo Diaz", "Zoe Young"))
     expect run_command("e p d") == refusal(
       `contest sheriff can't sort Zoe Young, since its sort_name "Diaz, Bo" doesn't match the name`
     )
@@ -833,50 +646,11 @@ test "a sort name that was left over from another candidate is refused" with sce
 
 test "sort names aren't checked where names go as listed" with scenarios {
   with_example(() => {
-    write_file("e", election.replace("Bo Diaz", "Zoe Young").replace("alphabetical", "as_listed"))
+    write_file(
+      "e",
+      example_election.replace("Bo Diaz", "Zoe Young").replace("alphabetical", "as_listed"),
+    )
     expect run_command("e p d --precinct P3").stdout.ends_with(": Ann Lee / Zoe Young / Cy Park\n")
-  })
-}
-
-test "a space after a name retires no number" with scenarios {
-  with_example(() => {
-    write_file("first", run_command("e p d --format json").stdout)
-    write_file("e", election.replace("Ann Lee", "Ann Lee "))
-    expect run_command("e p d --previous first")
-      == CommandResult { stdout: styles.replace("Ann Lee", "Ann Lee ") }
-  })
-}
-
-test "a retyped ballot is printed as it's now typed, and keeps its number unless its case changes"
-    with scenarios {
-  (title, number) = each(("School  Bond", 2), ("School bond", 3))
-  with_example(() => {
-    rules = `{"rotation": {"by": "precinct", "order": ["P1", "P2"]}}`
-    write_county_map("school,201\nschool,202\n")
-    write_county_election("", rules, [sheriff.replace("Bo", "Jos\u{e9}"), bond])
-    write_file("first", run_command("e p d --format json").stdout)
-    write_county_election("", rules, [
-      sheriff
-        .replace("Bo", "Jose\u{301}")
-        .replace("Sheriff", "Sher\u{200b}iff")
-        .replace("Ann Lee", "Ann  Lee "),
-      bond.replace("School Bond", title),
-    ])
-    expect run_command("e p d --previous first") == CommandResult {
-      stdout: """
-        2 styles for 2 splits
-
-        Style 1
-          Split P1.1 (2 units in county)
-          Sher\u{200b}iff [sheriff]: Ann  Lee  / Jose\u{301} Diaz
-
-        Style {number}
-          Split P2.1 (2 units in county, school)
-          Sher\u{200b}iff [sheriff]: Jose\u{301} Diaz / Ann  Lee\u{20}
-          {title} [bond]
-
-        """,
-    }
   })
 }
 
@@ -924,7 +698,7 @@ test "the last --format counts, and doesn't hide another option's repeat" with s
   earlier = each("csv", "pdf")
   with_example(() => {
     command = "e p d --format {earlier} --format text"
-    expect run_command(command) == CommandResult { stdout: styles }
+    expect run_command(command) == CommandResult { stdout: example_styles }
     expect run_command("{command} --precinct P1 --precinct P2").exit_code == 2
   })
 }
@@ -932,7 +706,7 @@ test "the last --format counts, and doesn't hide another option's repeat" with s
 test "a value or a file that's named like an option doesn't repeat it" with scenarios {
   with_example(() => {
     write_file("--previous", run_command("e p d --format json").stdout)
-    write_file("--precinct", districts)
+    write_file("--precinct", example_districts)
     expect run_command("e p --previous=--previous --precinct P4 -- --precinct")
       == run_command("e p d --precinct P4")
     expect run_command("e p d --precinct P1 --format -- --format csv --precinct P4").exit_code == 2
