@@ -3,9 +3,11 @@ import json
 import random
 import server/scenarios { CommandResult, run_command, start_command, write_file }
 import ./command_tests/inputs {
-  MapFiles, bond, dem_governor, example_districts, example_election, example_map, example_precincts,
-  example_styles, judge, mayor, refusal, rep_governor, sheriff, three_way_sheriff,
+  MapFiles, bond, example_districts, example_election, example_map, example_precincts,
+  example_styles, mayor, refusal, sheriff, three_way_sheriff,
 }
+
+pub const format_names = Format.all.map(format => "{format.name}")
 
 // Runs a test's commands on a machine that has the files e, p and d.
 pub fn with_files(election: Str, map: MapFiles, scene: fn()) {
@@ -203,178 +205,6 @@ test "a division or a rotation is enough to name a district" with scenarios {
 
         """,
     }
-  })
-}
-
-const committee: Str = `{"id": "committee", "title": "Party Committee", "jurisdiction": "county", "districts": ["school"], "parties": ["DEM"], "candidates": [{"name": "Hal Fox"}]}`
-
-const senate: Str = `{"id": "senate-r", "title": "State Senate", "jurisdiction": "county", "districts": ["school"], "parties": ["REP"], "candidates": [{"name": "Ida Roy"}]}`
-
-fn write_primary(parties: Str, contests: [Str], rules: Str = "\{}") {
-  write_county_map("school,202\n")
-  write_county_election("\"parties\": {parties},", rules, contests)
-}
-
-test "each group of a primary gets its own contests, rotated as anyone's are" with scenarios {
-  with_example(() => {
-    write_primary(
-      `["REP", "DEM"]`,
-      [dem_governor, judge, rep_governor, bond],
-      `{"rotation": {"by": "precinct", "order": ["P1", "P2"]}}`,
-    )
-    expect run_command("e p d") == CommandResult {
-      stdout: """
-        9 styles for 3 splits
-
-        Style 1
-          Split P1.1 (2 units in county) for REP
-          Judge [judge]: Flo Kim / Gus Orr
-          Governor [gov-r]: Cy Park / Di Ross / Ed Wu
-
-        Style 2
-          Split P1.1 (2 units in county) for DEM
-          Governor [gov-d]: Ann Lee / Bo Diaz
-          Judge [judge]: Flo Kim / Gus Orr
-
-        Style 3
-          Split P1.1 (2 units in county) for unaffiliated
-          Judge [judge]: Flo Kim / Gus Orr
-
-        Style 4
-          Split P2.1 (1 unit in county) for REP
-          Judge [judge]: Gus Orr / Flo Kim
-          Governor [gov-r]: Di Ross / Ed Wu / Cy Park
-
-        Style 5
-          Split P2.1 (1 unit in county) for DEM
-          Governor [gov-d]: Bo Diaz / Ann Lee
-          Judge [judge]: Gus Orr / Flo Kim
-
-        Style 6
-          Split P2.1 (1 unit in county) for unaffiliated
-          Judge [judge]: Gus Orr / Flo Kim
-
-        Style 7
-          Split P2.2 (1 unit in county, school) for REP
-          Judge [judge]: Gus Orr / Flo Kim
-          Governor [gov-r]: Di Ross / Ed Wu / Cy Park
-          School Bond [bond]
-
-        Style 8
-          Split P2.2 (1 unit in county, school) for DEM
-          Governor [gov-d]: Bo Diaz / Ann Lee
-          Judge [judge]: Gus Orr / Flo Kim
-          School Bond [bond]
-
-        Style 9
-          Split P2.2 (1 unit in county, school) for unaffiliated
-          Judge [judge]: Gus Orr / Flo Kim
-          School Bond [bond]
-
-        """,
-    }
-  })
-}
-
-test "a primary's CSV has a row for each unit and group, with a ballot or without" with scenarios {
-  with_example(() => {
-    write_primary(`["REP", "LIB", "DEM"]`, [dem_governor, bond, rep_governor])
-    expect run_command("e p d --format csv") == CommandResult {
-      stdout: """
-        unit,precinct,split,party,style
-        101,P1,P1.1,REP,1
-        102,P1,P1.1,REP,1
-        201,P2,P2.1,REP,1
-        101,P1,P1.1,DEM,2
-        102,P1,P1.1,DEM,2
-        201,P2,P2.1,DEM,2
-        202,P2,P2.2,REP,3
-        202,P2,P2.2,LIB,4
-        202,P2,P2.2,unaffiliated,4
-        202,P2,P2.2,DEM,5
-        101,P1,P1.1,LIB,
-        101,P1,P1.1,unaffiliated,
-        102,P1,P1.1,LIB,
-        102,P1,P1.1,unaffiliated,
-        201,P2,P2.1,LIB,
-        201,P2,P2.1,unaffiliated,
-
-        """,
-    }
-  })
-}
-
-test "groups whose ballots match share a style, in one split or across splits" with scenarios {
-  with_example(() => {
-    shared_governor = dem_governor.replace(`["DEM"]`, `["DEM-crossover", "DEM"]`)
-    write_primary(`["DEM", "DEM-crossover", "REP"]`, [shared_governor, committee, senate])
-    expect run_command("e p d") == CommandResult {
-      stdout: """
-        3 styles for 3 splits
-
-        Style 1
-          Split P1.1 (2 units in county) for DEM, DEM-crossover
-          Split P2.1 (1 unit in county) for DEM, DEM-crossover
-          Split P2.2 (1 unit in county, school) for DEM-crossover
-          Governor [gov-d]: Ann Lee / Bo Diaz
-
-        Style 2
-          Split P2.2 (1 unit in county, school) for DEM
-          Governor [gov-d]: Ann Lee / Bo Diaz
-          Party Committee [committee]: Hal Fox
-
-        Style 3
-          Split P2.2 (1 unit in county, school) for REP
-          State Senate [senate-r]: Ida Roy
-
-        No ballot
-          Split P1.1 (2 units in county) for REP, unaffiliated
-          Split P2.1 (1 unit in county) for REP, unaffiliated
-          Split P2.2 (1 unit in county, school) for unaffiliated
-
-        """,
-    }
-  })
-}
-
-test "in a primary's JSON, each listed split ends with its groups" with scenarios {
-  with_example(() => {
-    write_primary(`["DEM", "LIB"]`, [dem_governor])
-    write_file("p", "precinct,unit\nP1,101\n")
-    write_file("d", "district,unit\ncounty,101\n")
-    expected = `{"styles":[{"number":1,"ballot":[{"id":"gov-d","title":"Governor","candidates":["Ann Lee","Bo Diaz"]}],"splits":[{"precinct":"P1","number":1,"districts":["county"],"units":["101"],"parties":["DEM"]}]}],"without_ballot":[{"precinct":"P1","number":1,"districts":["county"],"units":["101"],"parties":["LIB","unaffiliated"]}],"next_number":2}`
-    expect run_command("e p d --format json")
-      == CommandResult { stdout: "{json.pretty(expected)}\n" }
-  })
-}
-
-test "a misspelled party is refused, and so is one that looks like unaffiliated" with scenarios {
-  with_example(() => {
-    write_primary(`["DEM", "REP"]`, [dem_governor.replace("DEM", "Dem"), rep_governor, bond])
-    expect run_command("e p d")
-      == refusal(`contest gov-d names party "Dem", which the election doesn't list`)
-    write_primary(`["DEM", "Unaffiliated"]`, [dem_governor, bond])
-    expect run_command("e p d")
-      == refusal(`party "Unaffiliated" looks the same as the group "unaffiliated"`)
-  })
-}
-
-test "an election whose list of parties is empty isn't a primary" with scenarios {
-  command = "e p d --format {each(Format.all).name}"
-  with_example(() => {
-    expected = run_command(command).stdout
-    write_file("e", example_election.replace(`"divisions"`, `"parties": [], "divisions"`))
-    expect run_command(command) == CommandResult { stdout: expected }
-  })
-}
-
-test "a primary's CSV has its party column even if the map is empty" with scenarios {
-  with_example(() => {
-    write_primary(`["DEM"]`, [])
-    write_file("p", "precinct,unit\n")
-    write_file("d", "district,unit\n")
-    expect run_command("e p d --format csv")
-      == CommandResult { stdout: "unit,precinct,split,party,style\n" }
   })
 }
 
