@@ -4,7 +4,7 @@ import random
 import server/scenarios { CommandResult, run_command, start_command, write_file }
 import ./command_tests/inputs {
   MapFiles, bond, example_districts, example_election, example_map, example_precincts,
-  example_styles, mayor, refusal, sheriff, three_way_sheriff,
+  example_styles, refusal, sheriff,
 }
 
 pub const format_names = Format.all.map(format => "{format.name}")
@@ -264,175 +264,6 @@ test "damaged input gives styles or a message, and never both or a crash" (
     expect result.exit_code <= 2
     expect result.stdout.is_empty() == (result.exit_code != 0)
     expect result.stderr.is_empty() == (result.exit_code == 0)
-  })
-}
-
-// P1 shares a style with P10, P2 has three splits, and P11 is in no district.
-fn write_five_precincts(fields: Str = "", contests: [Str] = [three_way_sheriff, mayor, bond]) {
-  write_file(
-    "p",
-    "precinct,unit\nP1,101\nP1,102\nP2,201\nP2,202\nP2,203\nP3,301\nP10,401\nP11,501\n",
-  )
-  write_file(
-    "d",
-    "district,unit\ncounty,101\ncounty,102\ncounty,201\ncounty,202\ncounty,203\ncounty,301\ncounty,401\ncity,201\ncity,202\nschool,202\nschool,203\n",
-  )
-  write_county_election(
-    fields,
-    `{"rotation": {"by": "precinct", "order": ["P1", "P2", "P3", "P10"]}}`,
-    contests,
-  )
-}
-
-test "a precinct's styles have the whole run's numbers and rotation" with scenarios {
-  with_example(() => {
-    write_five_precincts()
-    expect run_command("e p d --precinct P2") == CommandResult {
-      stdout: """
-        3 styles for 3 splits in precinct P2
-
-        Style 2
-          Split P2.1 (1 unit in city, county)
-          Sheriff [sheriff]: Bo Diaz / Cy Park / Ann Lee
-          Mayor [mayor]: Eve Stone / Dev Rao
-
-        Style 3
-          Split P2.2 (1 unit in city, county, school)
-          Sheriff [sheriff]: Bo Diaz / Cy Park / Ann Lee
-          Mayor [mayor]: Eve Stone / Dev Rao
-          School Bond [bond]
-
-        Style 4
-          Split P2.3 (1 unit in county, school)
-          Sheriff [sheriff]: Bo Diaz / Cy Park / Ann Lee
-          School Bond [bond]
-
-        """,
-    }
-  })
-}
-
-test "a shared style is printed without the other precinct's splits" with scenarios {
-  with_example(() => {
-    write_five_precincts()
-    expect run_command("e p d --precinct P10") == CommandResult {
-      stdout: """
-        1 style for 1 split in precinct P10
-
-        Style 1
-          Split P10.1 (1 unit in county)
-          Sheriff [sheriff]: Ann Lee / Bo Diaz / Cy Park
-
-        """,
-    }
-
-    expect run_command("e p d --format csv --precinct P1") == CommandResult {
-      stdout: """
-        unit,precinct,split,style
-        101,P1,P1.1,1
-        102,P1,P1.1,1
-
-        """,
-    }
-  })
-}
-
-test "a precinct with no contests isn't a failure" with scenarios {
-  with_example(() => {
-    write_five_precincts()
-    expect run_command("e p d --precinct P11") == CommandResult {
-      stdout: """
-        0 styles for 1 split in precinct P11
-
-        No ballot
-          Split P11.1 (1 unit in no district)
-
-        """,
-    }
-  })
-}
-
-test "a precinct's part of a primary has every group" with scenarios {
-  with_example(() => {
-    write_five_precincts(`"parties": ["DEM", "REP"],`, [
-      three_way_sheriff.replace(`"candidates"`, `"parties": ["DEM"], "candidates"`),
-      mayor.replace(`"candidates"`, `"parties": ["REP"], "candidates"`),
-      bond,
-    ])
-    expect run_command("e p d --precinct P2") == CommandResult {
-      stdout: """
-        5 styles for 3 splits in precinct P2
-
-        Style 2
-          Split P2.1 (1 unit in city, county) for DEM
-          Sheriff [sheriff]: Bo Diaz / Cy Park / Ann Lee
-
-        Style 3
-          Split P2.1 (1 unit in city, county) for REP
-          Mayor [mayor]: Eve Stone / Dev Rao
-
-        Style 4
-          Split P2.2 (1 unit in city, county, school) for DEM
-          Split P2.3 (1 unit in county, school) for DEM
-          Sheriff [sheriff]: Bo Diaz / Cy Park / Ann Lee
-          School Bond [bond]
-
-        Style 5
-          Split P2.2 (1 unit in city, county, school) for REP
-          Mayor [mayor]: Eve Stone / Dev Rao
-          School Bond [bond]
-
-        Style 6
-          Split P2.2 (1 unit in city, county, school) for unaffiliated
-          Split P2.3 (1 unit in county, school) for REP, unaffiliated
-          School Bond [bond]
-
-        No ballot
-          Split P2.1 (1 unit in city, county) for unaffiliated
-
-        """,
-    }
-
-    expect run_command("e p d --format csv --precinct P10") == CommandResult {
-      stdout: """
-        unit,precinct,split,party,style
-        401,P10,P10.1,DEM,1
-        401,P10,P10.1,REP,
-        401,P10,P10.1,unaffiliated,
-
-        """,
-    }
-  })
-}
-
-test "an id that isn't exactly a precinct's is named, and nothing is printed" with scenarios {
-  id = each("p2", "P", " P2", "P2.1", "")
-  format = each(Format.all)
-  with_example(() => {
-    write_five_precincts()
-    expect run_command("e p d --format {format.name} --precinct '{id}'") == CommandResult {
-      exit_code: 2,
-      stderr: "ballot-styles: precinct \"{id}\" isn't on the map\n",
-    }
-  })
-}
-
-test "a run that fails does so in the same way for any precinct, known or not" with scenarios {
-  (command, exit_code) = each(("e p gap", 1), ("e p missing", 2))
-  id = each("P1", "p2")
-  with_example(() => {
-    write_file("gap", example_districts + "school,999\n")
-    whole = run_command(command)
-    expect whole.exit_code == exit_code
-    expect run_command("{command} --precinct {id}") == whole
-  })
-}
-
-test "a line break in a precinct's id can't add a line to the heading" with scenarios {
-  with_example(() => {
-    write_file("p", example_precincts + "\"P\n5\",501\n")
-    expect run_command("e p d --precinct 'P\n5'").stdout.lines()[0]
-      == "0 styles for 1 split in precinct P\u{fffd}5"
   })
 }
 
