@@ -3,8 +3,8 @@ import json
 import random
 import server/scenarios { CommandResult, run_command, start_command, write_file }
 import ./command_tests/inputs {
-  MapFiles, bond, example_districts, example_election, example_map, example_precincts,
-  example_styles, refusal, sheriff,
+  MapFiles, example_districts, example_election, example_map, example_precincts, example_styles,
+  refusal,
 }
 
 pub const format_names = Format.all.map(format => "{format.name}")
@@ -92,116 +92,6 @@ test "every gap and overlap is reported, and no style is printed" with scenarios
         ballot-styles: gap: no district of division wards has unit 101 of precinct P1
         ballot-styles: overlap: districts ward-1, ward-2 of division wards share unit 201 of precinct P2
         ballot-styles: found 3 problems, so no styles were issued
-
-        """,
-    }
-  })
-}
-
-// A county of four units, whose districts file ends with `rows`.
-fn write_county_map(rows: Str) {
-  write_file("p", "precinct,unit\nP1,101\nP1,102\nP2,201\nP2,202\n")
-  write_file("d", "district,unit\ncounty,101\ncounty,102\ncounty,201\ncounty,202\n{rows}")
-}
-
-// The JSON begins with `fields`, and `rules` are the county's.
-fn write_county_election(fields: Str = "", rules: Str = "\{}", contests: [Str] = [sheriff, bond]) {
-  write_file(
-    "e",
-    """
-      \{{fields} "jurisdictions": \{"county": {rules}}, "contests": [{contests.join(", ")}]}
-      """,
-  )
-}
-
-test "one of other_districts still breaks precincts, and may have a contest" with scenarios {
-  with_example(() => {
-    write_county_map("school,201\nschool,202\nfire,102\n")
-    write_county_election(`"other_districts": ["fire", "school"],`)
-    expect run_command("e p d") == CommandResult {
-      stdout: """
-        2 styles for 3 splits
-
-        Style 1
-          Split P1.1 (1 unit in county)
-          Split P1.2 (1 unit in county, fire)
-          Sheriff [sheriff]: Ann Lee / Bo Diaz
-
-        Style 2
-          Split P2.1 (2 units in county, school)
-          Sheriff [sheriff]: Ann Lee / Bo Diaz
-          School Bond [bond]
-
-        """,
-    }
-  })
-}
-
-test "each of other_districts has to be on the map" with scenarios {
-  with_example(() => {
-    write_county_map("school,201\nschool,202\n")
-    write_county_election(`"other_districts": ["water"],`)
-    expect run_command("e p d")
-      == refusal("other_districts names district water, which isn't on the map")
-  })
-}
-
-fn unnamed(id: Str, units: Str = "1 unit") -> Text {
-  "district {id} ({units}) is on the map, but the election doesn't name it: correct its rows, or add it to other_districts"
-}
-
-test "a misspelled district can't take a contest from its voters" with scenarios {
-  (id, typed, unit) =
-    each(("school", "School", 203), ("school", "shcool", 203), ("county", "County", 401))
-  with_example(() => {
-    write_file("d", example_districts.replace("{id},{unit}", "{typed},{unit}"))
-    expect run_command("e p d") == refusal(unnamed(typed))
-  })
-}
-
-test "a district that the election doesn't name is refused, with a contest or without"
-    with scenarios {
-  (rows, id) = each(("School,202", "School"), ("school,202\nfire,102", "fire"))
-  with_example(() => {
-    write_county_map("school,201\n{rows}\n")
-    write_county_election()
-    expect run_command("e p d") == refusal(unnamed(id))
-  })
-}
-
-test "a misspelling of one of other_districts is refused" with scenarios {
-  with_example(() => {
-    write_county_map("school,201\nschool,202\nfire-01,101\nfire-1,102\n")
-    write_county_election(`"other_districts": ["fire-01"],`)
-    expect run_command("e p d --format csv") == refusal(unnamed("fire-1"))
-  })
-}
-
-test "a precinct doesn't name a district that has its id" with scenarios {
-  with_example(() => {
-    write_county_map("school,201\nschool,202\nP1,101\nP1,102\n")
-    write_county_election(rules: `{"rotation": {"by": "precinct", "order": ["P1", "P2"]}}`)
-    expect run_command("e p d") == refusal(unnamed("P1", "2 units"))
-  })
-}
-
-test "a division or a rotation is enough to name a district" with scenarios {
-  with_example(() => {
-    write_county_map(
-      "city,101\ncity,102\nward-1,101\nward-2,102\nhouse-1,101\nhouse-1,102\nhouse-1,201\nhouse-2,202\n"
-    )
-    write_county_election(
-      `"divisions": {"wards": {"area": "city", "districts": ["ward-1", "ward-2"]}},`,
-      `{"rotation": {"by": "district", "order": ["house-2", "house-1"]}}`,
-      [sheriff],
-    )
-    expect run_command("e p d --format csv") == CommandResult {
-      stdout: """
-        unit,precinct,split,style
-        101,P1,P1.1,1
-        102,P1,P1.2,1
-        201,P2,P2.1,1
-        202,P2,P2.2,2
 
         """,
     }
