@@ -82,6 +82,15 @@ pub const five_precincts = map_files(
 pub const rotated_election =
   election_json([three_way_sheriff, mayor, bond], by_precinct("P1 P2 P3 P10"))
 
+// The JSON of a run on one precinct, only part of which votes.
+pub const elm_plan: Str = """
+  \{"styles": [\{"number": 1,
+                "ballot": [\{"id": "m", "title": "Mayor", "candidates": ["B", "A"]}],
+                "splits": [\{"precinct": "Elm, North", "number": 2, "districts": ["city"], "units": ["2"]}]}],
+   "without_ballot": [\{"precinct": "Elm, North", "number": 1, "districts": [], "units": ["1"]}],
+   "next_number": 2}
+  """
+
 // How the command ends if it finds just this problem.
 pub fn refusal(problem: Str) -> CommandResult {
   CommandResult {
