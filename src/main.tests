@@ -1,10 +1,6 @@
-// These tests run the real main on a simulated machine.
-import random
-import server/scenarios { CommandResult, run_command, write_file }
-import ./command_tests/inputs {
-  MapFiles, example_districts, example_election, example_map, example_precincts, example_styles,
-  refusal,
-}
+// Runs the real main on a simulated machine. The tests that do so are in command_tests/, by topic.
+import server/scenarios { CommandResult, run_command }
+import ./command_tests/inputs { MapFiles, example_election, example_map, example_styles }
 
 pub const format_names = Format.all.map(format => "{format.name}")
 
@@ -19,120 +15,5 @@ pub fn with_example(scene: fn()) { with_files(example_election, example_map, sce
 test "the example's styles are printed" with scenarios {
   with_example(() => {
     expect run_command("e p d") == CommandResult { stdout: example_styles }
-  })
-}
-
-fn shuffle_rows(text: Str, seed: u64) -> Text {
-  var lines = text.lines(), rng = random.new(seed)
-  rng.shuffle(edit lines[1..])
-  lines.join("\n")
-}
-
-test "the order of the files' rows changes no output" (seed: u64, format: Format) with scenarios {
-  with_example(() => {
-    command = "e p d --format {format.name}"
-    expected = run_command(command).stdout
-    write_file("p", shuffle_rows(example_precincts, seed))
-    write_file("d", shuffle_rows(example_districts, seed))
-    expect run_command(command) == CommandResult { stdout: expected }
-  })
-}
-
-test "every gap and overlap is reported, and no style is printed" with scenarios {
-  with_example(() => {
-    write_file("d", example_districts.replace("ward-1,101", "ward-1,201") + "school,999\n")
-    expect run_command("e p d") == CommandResult {
-      exit_code: 1,
-      stderr: """
-        ballot-styles: gap: no precinct has unit 999 (in school)
-        ballot-styles: gap: no district of division wards has unit 101 of precinct P1
-        ballot-styles: overlap: districts ward-1, ward-2 of division wards share unit 201 of precinct P2
-        ballot-styles: found 3 problems, so no styles were issued
-
-        """,
-    }
-  })
-}
-
-test "a file that can't be read is named" with scenarios {
-  with_example(() => {
-    expect run_command("e p x")
-      == CommandResult { exit_code: 2, stderr: "ballot-styles: x: no such file or folder\n" }
-    expect run_command("e d p") == CommandResult {
-      exit_code: 2,
-      stderr: "ballot-styles: d: the header has no column named precinct\n",
-    }
-  })
-}
-
-table InputFile | path: Str | text: Str {
-  election      | "e"       | example_election
-  precincts     | "p"       | example_precincts
-  districts     | "d"       | example_districts
-}
-
-// Changes one byte of a file, or cuts the file there.
-test "damaged input gives styles or a message, and never both or a crash" (
-  file: InputFile,
-  position: u16,
-  new_byte: u8?,
-) with scenarios {
-  var damaged = copy file.text.bytes
-  at = Int(position) % damaged.size
-  if new_byte is some(byte) { damaged[at] = byte } else { damaged.truncate(at) }
-  with_example(() => {
-    write_file(file.path, damaged)
-    result = run_command("e p d")
-    expect result.exit_code <= 2
-    expect result.stdout.is_empty() == (result.exit_code != 0)
-    expect result.stderr.is_empty() == (result.exit_code == 0)
-  })
-}
-
-// Gives a map file a `note` column, which is empty but for the last rows.
-fn with_notes(file: Str, notes: [Str]) -> Text {
-  lines = file.lines()
-  var text = "{lines[0]},note\n"
-  for line in lines[1..lines.size - notes.size] { text.add("{line},\n") }
-  for at, line in lines.last_items(notes.size) { text.add("{line},{notes[at]}\n") }
-  text
-}
-
-test "ditto marks can't swallow a row of either map file" with scenarios {
-  (file, line) = each((InputFile.districts, 18), (InputFile.precincts, 8))
-  with_example(() => {
-    write_file(file.path, with_notes(file.text, ["checked", `"`, `"`]))
-    expect run_command("e p d") == CommandResult {
-      exit_code: 2,
-      stderr: "ballot-styles: {file.path}: line {line}: a cell in an ignored column has a line break, so it may hide a row: look for a ditto mark or a stray quote\n",
-    }
-  })
-}
-
-test "a note may have commas, and ditto marks as a spreadsheet writes them" with scenarios {
-  file = each(InputFile.districts, InputFile.precincts)
-  with_example(() => {
-    noted = with_notes(file.text, [`"Elm St, north"`, `""""`, `""""`])
-    write_file(file.path, noted.replace("\n", "\r\n"))
-    expect run_command("e p d") == CommandResult { stdout: example_styles }
-  })
-}
-
-test "a sort name that was left over from another candidate is refused" with scenarios {
-  with_example(() => {
-    write_file("e", example_election.replace("Bo Diaz", "Zoe Young"))
-    expect run_command("e p d") == refusal(
-      `contest sheriff can't sort Zoe Young, since its sort_name "Diaz, Bo" doesn't match the name`
-    )
-  })
-}
-
-test "sort names aren't checked where names go as listed" with scenarios {
-  with_example(() => {
-    write_file(
-      "e",
-      example_election.replace("Bo Diaz", "Zoe Young").replace("alphabetical", "as_listed"),
-    )
-    expect run_command("e p d --precinct P3").stdout.ends_with(": Ann Lee / Zoe Young / Cy Park\n")
   })
 }
