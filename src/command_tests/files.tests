@@ -1,8 +1,11 @@
 // Tests of reading the files, and of refusing a map that has a gap or an overlap.
 import random
 import server/scenarios { CommandResult, run_command, write_file }
-import ../main { format_names, with_example }
-import ./inputs { example_districts, example_election, example_precincts, example_styles }
+import ../main { format_names, with_example, with_files }
+import ./inputs {
+  MapFiles, election_json, example_districts, example_election, example_precincts, example_styles,
+  map_files, refusal, sheriff, three_precincts,
+}
 
 table InputFile | path: Str | text: Str {
   election      | "e"       | example_election
@@ -52,6 +55,19 @@ test "every gap and overlap is reported, and no style is printed" with scenarios
   })
 }
 
+test "an overlap alone stops the run" with scenarios {
+  wards = `{"wards": {"area": "county", "districts": ["ward-1", "ward-2"]}}`
+  map = map_files(
+    "P1: 101; P2: 201; P3: 301",
+    "county: 101 201 301; ward-1: 101 201; ward-2: 201 301",
+  )
+  with_files(election_json([sheriff], divisions: wards), map, () => {
+    expect run_command("e p d") == refusal(
+      "overlap: districts ward-1, ward-2 of division wards share unit 201 of precinct P2"
+    )
+  })
+}
+
 test "a file that can't be read is named" with scenarios {
   with_example(() => {
     expect run_command("e p x")
@@ -98,5 +114,22 @@ test "a note may have commas, and ditto marks as a spreadsheet writes them" with
     noted = with_notes(file.text, [`"Elm St, north"`, `""""`, `""""`])
     write_file(file.path, noted.replace("\n", "\r\n"))
     expect run_command("e p d") == CommandResult { stdout: example_styles }
+  })
+}
+
+test "a row's blank id is reported before a line break in its note" with scenarios {
+  districts = "district,unit,note\ncounty,101,\n,201,\"two\nlines\"\ncounty,301,\n"
+  with_files(election_json([sheriff]), MapFiles { ..three_precincts, districts }, () => {
+    expect run_command("e p d")
+      == CommandResult { exit_code: 2, stderr: "ballot-styles: d: line 3: the district is blank\n" }
+  })
+}
+
+test "a header may have a wrapped heading, and its columns in any order and case" with scenarios {
+  precincts = "Unit,\"Voters\n2026\",PRECINCT\n101,40,P1\n201,35,P2\n301,52,P3\n"
+  with_files(election_json([sheriff]), MapFiles { ..three_precincts, precincts }, () => {
+    expect run_command("e p d --format json --format csv") == CommandResult {
+      stdout: "unit,precinct,split,style\n101,P1,P1.1,1\n201,P2,P2.1,1\n301,P3,P3.1,1\n",
+    }
   })
 }

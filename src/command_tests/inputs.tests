@@ -72,6 +72,9 @@ pub fn two_precincts(districts: Str) -> MapFiles {
   map_files("P1: 101 102; P2: 201 202", "county: 101 102 201 202; {districts}")
 }
 
+// A county with one unit in each precinct.
+pub const three_precincts = map_files("P1: 101; P2: 201; P3: 301", "county: 101 201 301")
+
 // P1 is in the same districts as P10, P2 has three splits, and P11 is in no district.
 pub const five_precincts = map_files(
   "P1: 101 102; P2: 201 202 203; P3: 301; P10: 401; P11: 501",

@@ -2,7 +2,10 @@
 import json
 import server/scenarios { CommandResult, run_command, start_command, write_file }
 import ../main { with_example, with_files }
-import ./inputs { elm_plan, example_districts, example_election, example_styles, map_files }
+import ./inputs {
+  election_json, elm_plan, example_districts, example_election, example_styles, map_files,
+  three_precincts,
+}
 
 test "each format has the splits with no ballot too" with scenarios {
   election = `{"jurisdictions": {"city": {}}, "contests": [{"id": "m", "title": "Mayor", "jurisdiction": "city", "districts": ["city"], "candidates": [{"name": "B"}, {"name": "A"}]}]}`
@@ -29,6 +32,26 @@ test "each format has the splits with no ballot too" with scenarios {
       """
     expect json.parse(run_command("e p d --format json").stdout).root().tree()
       == json.parse(elm_plan).root().tree()
+  })
+}
+
+test "each name has its own line if one has a slash" with scenarios {
+  governor = `{"id": "gov", "title": "Governor", "jurisdiction": "county", "districts": ["county"], "candidates": [{"name": "Lee / Diaz"}, {"name": "Stone"}]}`
+  with_files(election_json([governor]), three_precincts, () => {
+    expect run_command("e p d") == CommandResult {
+      stdout: """
+        1 style for 3 splits
+
+        Style 1
+          Split P1.1 (1 unit in county)
+          Split P2.1 (1 unit in county)
+          Split P3.1 (1 unit in county)
+          Governor [gov]:
+            Lee / Diaz
+            Stone
+
+        """,
+    }
   })
 }
 

@@ -4,7 +4,7 @@ import server/scenarios { CommandResult, run_command, write_file }
 import ../main { with_example, with_files }
 import ./inputs {
   bond, by_precinct, dem_governor, election_json, example_election, example_styles, five_precincts,
-  judge, refusal, rep_governor, rotated_election, sheriff, two_precincts,
+  judge, refusal, rep_governor, rotated_election, sheriff, three_precincts, two_precincts,
 }
 
 test "after a correction, only the ballots that changed get new numbers" with scenarios {
@@ -193,6 +193,30 @@ test "a precinct's JSON names it, and can't be the previous run" with scenarios 
     write_file("first", first.stdout)
     expect run_command("e p d --previous first {options}") == refusal(
       "the previous plan has only precinct P10, so other ballots would lose their numbers: use the whole run's plan"
+    )
+  })
+}
+
+test "a saved part is refused, even if it has every style of the run" with scenarios {
+  with_files(election_json([sheriff]), three_precincts, () => {
+    write_file(
+      "first",
+      `{"styles": [{"number": 1, "ballot": [{"id": "sheriff", "title": "Sheriff", "candidates": ["Ann Lee", "Bo Diaz"]}], "splits": [{"precinct": "P1", "number": 1, "districts": ["county"], "units": ["101"]}]}], "without_ballot": [], "next_number": 2, "precinct": "P1"}`,
+    )
+    expect run_command("e p d --previous first") == refusal(
+      "the previous plan has only precinct P1, so other ballots would lose their numbers: use the whole run's plan"
+    )
+  })
+}
+
+test "a saved plan with two ballots that look the same is damaged" with scenarios {
+  with_files(election_json([sheriff]), three_precincts, () => {
+    write_file(
+      "first",
+      `{"styles": [{"number": 1, "ballot": [{"id": "sheriff", "title": "Sheriff", "candidates": ["Ann Lee", "Bo Diaz"]}], "splits": [{"precinct": "P1", "number": 1, "districts": ["county"], "units": ["101"]}]}, {"number": 2, "ballot": [{"id": "sheriff", "title": "Sheriff", "candidates": ["Ann  Lee", "Bo Diaz"]}], "splits": [{"precinct": "P2", "number": 1, "districts": ["county"], "units": ["201"]}]}], "without_ballot": [], "next_number": 3}`,
+    )
+    expect run_command("e p d --previous first") == refusal(
+      "the previous plan is damaged: its number 2 is out of range, or it or its ballot is repeated"
     )
   })
 }
