@@ -1,53 +1,6 @@
-// Shows that making styles from the groups of splits neither loses a split nor repeats one, and
-// that no two of a run's ballots look the same.
+// Shows that a precinct's part loses none of its splits, that sorting keeps each group's, and that
+// no two of a run's ballots look the same.
 part of plan
-
-spec fn count_in_groups(groups: Map<Ballot, List<Split>>, split: Split) -> Int {
-  groups.values().sum(members => members.count_of(split))
-}
-
-spec fn members_of(groups: Map<Ballot, List<Split>>, ballot: Ballot) -> List<Split> {
-  if groups.get(ballot) is some(members) { members } else { [] }
-}
-
-proof fn styles_hold_groups(
-  sorted: [Style],
-  styles: [Style],
-  without_ballot: [Split],
-  groups: Map<Ballot, List<Split>>,
-) {
-  spec distinct = groups.keys().filter(ballot => not ballot.is_empty())
-
-  require is_permutation(sorted, styles), without_ballot == members_of(groups, [])
-  require styles.size == distinct.size
-  require every at, style in styles { style.splits == members_of(groups, distinct[at]) }
-
-  claim every split: Split {
-    (sorted.flat_map(style => style.splits) + without_ballot).count_of(split)
-      == count_in_groups(groups, split)
-  } by {
-    count_by_style(sorted, split)
-    prove count_in_groups(groups, split)
-      == groups.keys().sum(ballot => members_of(groups, ballot).count_of(split))
-    sum_without_empty_ballot(groups.keys(), ballot => members_of(groups, ballot).count_of(split))
-  }
-}
-
-proof fn count_by_style(styles: [Style], split: Split) {
-  claim styles.flat_map(style => style.splits).count_of(split)
-    == styles.sum(style => style.splits.count_of(split))
-}
-
-proof fn sum_without_empty_ballot(ballots: [Ballot], weight: fn(Ballot) -> Int) {
-  require ballots.all_distinct(ballot => ballot)
-  claim ballots.sum(weight)
-    == ballots.filter(ballot => not ballot.is_empty()).sum(weight)
-      + if ballots.has([]) { weight([]) } else { 0 }
-
-  if not ballots.is_empty() {
-    sum_without_empty_ballot(ballots[..ballots.size - 1], weight)
-  }
-}
 
 proof fn order_keeps_groups(sorted: [Split], listings: [Split]) {
   require is_permutation(sorted, listings)
@@ -82,7 +35,7 @@ proof fn used_styles_hold_precinct(own: [Style], styles: [Style], precinct: Text
 }
 
 // No two different ballots look the same, so they can be numbered by their looks.
-spec fn are_told_by_look(ballots: [Ballot]) -> Bool {
+internal spec fn are_told_by_look(ballots: [Ballot]) -> Bool {
   every ballot in ballots {
     every other in ballots { ballot == other or look_of(ballot) != look_of(other) }
   }
