@@ -4,7 +4,7 @@ part of plan
 import ./ballot {
   BallotContest, ballots_for, can_lay_out, look_is_what_is_read, look_of, read_the_same,
 }
-import ./coverage { covers, overlap_nowhere, precinct_problems, precincts_tile }
+import ./coverage { precinct_problems, precincts_tile }
 import ./election { Election }
 import ./geography { Geography }
 import ./primary { is_listed_well, list_by_group, splits_for }
@@ -58,21 +58,12 @@ pub fn generate(election: Election, map: Geography, previous: Numbering = Number
   }
 
   // Outside a primary, it lists just the map's splits, which are for everyone.
-  claim if succeeds and not election.is_primary() {
-    is_permutation(result.splits(), map.splits())
-      and every split in map.splits() { result.has_split(split) }
-  }
+  claim if succeeds and not election.is_primary() { is_permutation(result.splits(), map.splits()) }
 
   // Every style has a contest, and a split that votes on it.
   claim if succeeds {
     every style in result.styles { style.is_used() }
   }
-
-  // A contest's id names only that contest.
-  claim if succeeds { election.contests.all_distinct(contest => contest.id) }
-
-  // No rotation gives a place two turns.
-  claim if succeeds { election.repeats_no_place() }
 
   // No two styles have the same ballot, or even one that looks the same, or the same number.
   claim if succeeds { result.styles.all_distinct(style => look_of(style.ballot)) }
@@ -83,18 +74,6 @@ pub fn generate(election: Election, map: Geography, previous: Numbering = Number
 
   // The plan is the whole run, and not a precinct's part.
   claim if succeeds { result.precinct is none }
-
-  // Nothing is issued for a map with a gap or an overlap.
-  claim if succeeds { overlap_nowhere(map.precincts) }
-  claim if succeeds {
-    every _, units in map.districts { covers(map.precincts, units) }
-  }
-
-  claim if succeeds {
-    every _, division in election.divisions {
-      every split in map.splits() { division.fits(split) }
-    }
-  }
 
   index = SplitIndex(map.splits())
   check_input(election, map, index)

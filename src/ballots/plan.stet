@@ -34,10 +34,6 @@ pub spec fn Plan.every_split(self, holds: fn(Split, Ballot) -> Bool) -> Bool {
   }) and every split in @without_ballot { holds(split, []) }
 }
 
-pub spec fn Plan.has_split(self, split: Split) -> Bool {
-  @without_ballot.has(split) or any style in @styles { style.splits.has(split) }
-}
-
 // Has a split as many times as the plan lists it.
 pub spec fn Plan.splits(self) -> List<Split> {
   @styles.flat_map(style => style.splits) + @without_ballot

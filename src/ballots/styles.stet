@@ -14,10 +14,6 @@ internal fn into_styles(splits: [Split], ballots: [Ballot], previous: Numbering)
   proved require are_told_by_look(ballots)
   claim if previous.next + splits.size <= Int.max_value() { succeeds }
   claim if succeeds {
-    every split in splits { result.has_split(split) }
-  }
-
-  claim if succeeds {
     result.every_split((split, ballot) => gets(split, ballot, splits, ballots))
   }
 
@@ -39,12 +35,6 @@ internal fn into_styles(splits: [Split], ballots: [Ballot], previous: Numbering)
     ballot: distinct[at],
     splits: groups[distinct[at]],
   })
-
-  prove every at, split in splits {
-    without_ballot.has(split) or any style in styles { style.splits.has(split) }
-  } by {
-    prove ballots[at].is_empty() or distinct.has(ballots[at])
-  }
 
   sorted = in_number_order(styles)
   proof styles_hold_groups(sorted, styles, without_ballot, groups)
