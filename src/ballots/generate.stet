@@ -6,8 +6,9 @@ import ./ballot {
 }
 import ./coverage { precinct_problems, precincts_tile }
 import ./election { Election }
-import ./geography { Geography }
-import ./primary { is_listed_well, list_by_group, splits_for }
+import ./geography { Geography, Split }
+import ./listing { splits_for }
+import ./primary { is_listed_well, list_by_group }
 import ./problems { Refused }
 import ./spelling { as_seen }
 import ./split_index { SplitIndex }
@@ -42,9 +43,9 @@ pub fn generate(election: Election, map: Geography, previous: Numbering = Number
 
   // Each voter is in a split of their own precinct and districts, which gets the right ballot.
   claim if succeeds {
-    result.every_split(
-      (split, ballot) => map.agrees_with(split)
-        and is_listed_well(split, ballot, election, map.splits())
+    result.every_listing(
+      (listing, ballot) => map.agrees_with(listing.split())
+        and is_listed_well(listing, ballot, election, map.splits())
     )
   }
 
@@ -52,13 +53,15 @@ pub fn generate(election: Election, map: Geography, previous: Numbering = Number
   claim if succeeds {
     every group: Text {
       if election.has_group(group) {
-        is_permutation(splits_for(group, result.splits()), map.splits())
+        is_permutation(splits_for(group, result.listings()), map.splits())
       }
     }
   }
 
   // Outside a primary, it lists just the map's splits, which are for everyone.
-  claim if succeeds and not election.is_primary() { is_permutation(result.splits(), map.splits()) }
+  claim if succeeds and not election.is_primary() {
+    is_permutation(result.listings(), map.splits().map(split => Listing.of(split)))
+  }
 
   // Every style has a contest, and a split that votes on it.
   claim if succeeds {
@@ -80,7 +83,7 @@ pub fn generate(election: Election, map: Geography, previous: Numbering = Number
   (listings, ballots) = list_by_group(election, index.splits, ballots_for(election, index))
   proof looks_tell_ballots_apart(listings, ballots, election, map, index.splits)
   plan = into_styles(listings, ballots, previous)
-  proof order_keeps_groups(plan.splits(), listings)
+  proof order_keeps_groups(plan.listings(), listings)
   plan
 }
 

@@ -9,29 +9,16 @@ pub type Areas = Map<Text, Set<Text>>
 pub data Geography { precincts: Areas, districts: Areas }
 
 // The part of a precinct that's in just these districts. It needn't be in one piece on the ground.
-// A primary's plan lists a split once for each of its ballots, with the groups that get that one.
 pub data Split {
   precinct: Text,
   number: Int,  // This counts from 1 in each precinct.
   districts: List<Text>,
   units: List<Text>,
-  parties: List<Text>? = none,  // These are the groups, in party order. With none, it's everyone.
 }
 
-pub fn Split.id(self) -> Text { "{@precinct}.{@number}" }
+pub fn Split.id(self) -> Text { split_id(@precinct, @number) }
 
-// A voter whose group isn't known is only covered by a listing that's for everyone.
-pub fn Split.is_for(self, group: Text?) -> Bool {
-  claim result == (@parties is none or (@parties is some(ids) and any id in ids { group == id }))
-
-  parties = @parties else return true
-  group is some(id) and parties.has(id)
-}
-
-pub fn Split.lists(self, unit: Text, group: Text?) -> Bool { @is_for(group) and @units.has(unit) }
-
-// The split as the map has it, whichever groups it's listed for.
-pub spec fn Split.whole(self) -> Split { Split { ..self, parties: none } }
+internal fn split_id(precinct: Str, number: Int) -> Text { "{precinct}.{number}" }
 
 // Splits aren't printed when there's a problem, so a message names the units instead.
 internal fn Split.place(self) -> Place { Place { precinct: @precinct, units: @units } }
@@ -85,7 +72,6 @@ pub fn Geography.splits(self) -> List<Split> {
   claim every split in result { split.lists_units_once() }
   claim every split in result { split.districts.all_distinct(id => id) }
   claim are_all_apart(result)
-  claim every split in result { split.parties is none }
 
   districts_of = areas_by_unit(@districts)
   precincts = ids_in_order(@precincts)
@@ -111,7 +97,7 @@ pub fn Geography.splits(self) -> List<Split> {
 
 fn split_precinct(precinct: Text, units: Set<Text>, districts_of: AreasByUnit) -> List<Split> {
   proved require has_one_order(districts_of)
-  claim every split in result { split.lists_units_once() and split.parties is none }
+  claim every split in result { split.lists_units_once() }
   claim are_all_apart(result)
   claim every split in result {
     split.precinct == precinct and every unit in split.units {

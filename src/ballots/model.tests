@@ -5,9 +5,10 @@ import random
 import ./ballot { Ballot, BallotContest }
 import ./coverage { Division }
 import ./election { Candidate, Contest, Election, Jurisdiction }
-import ./geography { Areas, Geography, Split }
+import ./geography { Areas, Geography }
 import ./helpers { retyped }
 import ./input
+import ./listing { Listing }
 import ./numbering { Numbering }
 import ./plan { Plan, UnknownGroup, UnknownUnit, generate }
 import ./problems { Refused }
@@ -529,7 +530,7 @@ test "a primary lists a split once under each of its styles, with its groups in 
       groups = (primary.parties() + ["unaffiliated"]).filter(
         group => primary.ballot(unit, group, units) == ballot
       )
-      if groups.is_empty() { none } else { some(Split { ..split, parties: groups }) }
+      if groups.is_empty() { none } else { some(Listing { ..split, parties: groups }) }
     })
   }
 

@@ -34,7 +34,7 @@ fn primary_plan() -> Plan {
   }
 }
 
-fn listed(split: Split, groups: Str) -> Split { Split { ..split, parties: words(groups) } }
+fn listed(split: Split, groups: Str) -> Listing { Listing.of(split, words(groups)) }
 
 test "a unit's style is found, and a unit with no ballot is told from one that's unknown" {
   plan = small_plan(election_of([contest("x", "north", "A"), contest("y", "south", "B")]))

@@ -2,16 +2,16 @@
 // no two of a run's ballots look the same.
 part of plan
 
-proof fn order_keeps_groups(sorted: [Split], listings: [Split]) {
+proof fn order_keeps_groups(sorted: [Listing], listings: [Listing]) {
   require is_permutation(sorted, listings)
   claim every group: Text {
     is_permutation(splits_for(group, sorted), splits_for(group, listings))
   } by {
-    permutation_filter(sorted, listings, split => split.is_for(group))
+    permutation_filter(sorted, listings, listing => listing.is_for(group))
     permutation_map(
-      sorted.filter(split => split.is_for(group)),
-      listings.filter(split => split.is_for(group)),
-      split => split.whole(),
+      sorted.filter(listing => listing.is_for(group)),
+      listings.filter(listing => listing.is_for(group)),
+      listing => listing.split(),
     )
   }
 }
@@ -22,11 +22,11 @@ proof fn used_styles_hold_precinct(own: [Style], styles: [Style], precinct: Text
 
   require own.size == used.size
   require every at, style in own {
-    style.splits == used[at].splits.filter(split => split.precinct == precinct)
+    style.splits == used[at].splits.filter(listing => listing.precinct == precinct)
   }
 
   claim own.flat_map(style => style.splits)
-    == styles.flat_map(style => style.splits).filter(split => split.precinct == precinct)
+    == styles.flat_map(style => style.splits).filter(listing => listing.precinct == precinct)
 
   if styles.last() is some(last) {
     spec rest = if last.is_used_in(precinct) { own[..own.size - 1] } else { own }
@@ -52,7 +52,7 @@ spec fn is_from(printed: BallotContest, election: Election) -> Bool {
 // An election has no two contests whose ids look the same, and a contest has no two such names. So
 // its ballots only ever spell each in one way.
 proof fn looks_tell_ballots_apart(
-  listings: [Split],
+  listings: [Listing],
   ballots: [Ballot],
   election: Election,
   map: Geography,
@@ -78,7 +78,7 @@ proof fn looks_tell_ballots_apart(
 }
 
 proof fn listing_is_from_election(
-  listing: Split,
+  listing: Listing,
   ballot: [BallotContest],
   election: Election,
   splits: [Split],

@@ -5,29 +5,25 @@ pub module
 import ./ballot { Ballot, BallotContest, is_ballot_for, shows }
 import ./election { Contest, Election, unaffiliated }
 import ./geography { Split }
-
-// The splits that are listed for the group, as many times as they are.
-pub spec fn splits_for(group: Text, listings: [Split]) -> List<Split> {
-  listings.filter(split => split.is_for(group)).map(split => split.whole())
-}
+import ./listing { Listing, splits_for }
 
 // The listing is of one of `splits`. It has groups just in a primary, and the ballot is right for
 // each of them.
 pub spec fn is_listed_well(
-  listing: Split,
+  listing: Listing,
   ballot: [BallotContest],
   election: Election,
   splits: [Split],
 ) -> Bool {
-  splits.has(listing.whole()) and match listing.parties {
+  splits.has(listing.split()) and match listing.parties {
     none => not election.is_primary()
-      and is_ballot_for(ballot, listing, election.contests, election, splits)
+      and is_ballot_for(ballot, listing.split(), election.contests, election, splits)
     some(groups) => election.is_primary()
       and not groups.is_empty()
       and groups.all_distinct(group => group)
       and every group in groups {
         election.has_group(group)
-          and is_ballot_for(ballot, listing.whole(), election.contests_for(group), election, splits)
+          and is_ballot_for(ballot, listing.split(), election.contests_for(group), election, splits)
       }
   }
 }
@@ -38,13 +34,12 @@ internal fn list_by_group(
   election: Election,
   splits: [Split],
   take full_ballots: List<Ballot>,
-) -> (List<Split>, List<Ballot>) {
+) -> (List<Listing>, List<Ballot>) {
   proved require splits.size == full_ballots.size
   proved require election.contests.all_distinct(contest => contest.id)
   proved require not election.parties.has(unaffiliated)
   proved require every at, split in splits {
-    split.parties is none
-      and is_ballot_for(full_ballots[at], split, election.contests, election, splits)
+    is_ballot_for(full_ballots[at], split, election.contests, election, splits)
   }
 
   claim result.0.size == result.1.size
@@ -54,11 +49,14 @@ internal fn list_by_group(
     if election.has_group(group) { splits_for(group, result.0) == splits }
   }
 
-  claim if not election.is_primary() { result.0 == splits }
+  claim if not election.is_primary() { result.0 == splits.map(split => Listing.of(split)) }
 
-  if not election.is_primary() { return (splits, full_ballots) }
+  if not election.is_primary() {
+    return (splits.map(split => Listing.of(split)), full_ballots)
+  }
+
   ids = contest_ids(election)
-  var listings = List<Split>(), ballots = List<Ballot>()
+  var listings = List<Listing>(), ballots = List<Ballot>()
   for done, split in splits {
     invariant listings.size == ballots.size and listings.size <= done * (election.parties.size + 1)
     invariant every at, listing in listings {
@@ -111,11 +109,10 @@ fn contest_ids(election: Election) -> ContestIds {
 fn only(full: Ballot, ids: Set<Text>) -> Ballot { full.filter(printed => ids.has(printed.id)) }
 
 // The listings are in the order of their first groups.
-fn list_split(split: Split, full: Ballot, ids: ContestIds) -> (List<Split>, List<Ballot>) {
-  proved require split.parties is none
+fn list_split(split: Split, full: Ballot, ids: ContestIds) -> (List<Listing>, List<Ballot>) {
   claim result.0.size == result.1.size and result.0.size <= ids.size
   claim every at, listing in result.0 {
-    listing.whole() == split
+    listing.split() == split
       and listing.parties is some(groups)
       and not groups.is_empty()
       and groups.all_distinct(group => group)
@@ -125,7 +122,7 @@ fn list_split(split: Split, full: Ballot, ids: ContestIds) -> (List<Split>, List
   claim every group, _ in ids { splits_for(group, result.0) == [split] }
 
   entries = groups_by_ballot(full, ids).entry_list()
-  listings = entries.map(entry => Split { ..split, parties: entry.value })
+  listings = entries.map(entry => Listing.of(split, entry.value))
   prove every group, _ in ids { splits_for(group, listings) == [split] } by {
     if entries.find_where(entry => entry.key == only(full, ids[group])) is some(at) {
       listed_for_one(listings, at, group)
@@ -161,16 +158,16 @@ fn groups_by_ballot(full: Ballot, ids: ContestIds) -> Map<Ballot, List<Text>> {
   by_ballot
 }
 
-proof fn listed_for_one(listings: [Split], at: Int, group: Text) {
+proof fn listed_for_one(listings: [Listing], at: Int, group: Text) {
   require 0 <= at < listings.size
   require every other_at, other in listings { other.is_for(group) == (other_at == at) }
-  claim splits_for(group, listings) == [listings[at].whole()]
+  claim splits_for(group, listings) == [listings[at].split()]
 
   sum_differs_at(listings, at, listing => if listing.is_for(group) { 1 } else { 0 }, _ => 0)
   prove listings.filter(listing => listing.is_for(group)).size == 1
 }
 
-proof fn joining_keeps_groups(first: [Split], second: [Split]) {
+proof fn joining_keeps_groups(first: [Listing], second: [Listing]) {
   claim every group: Text {
     splits_for(group, first + second) == splits_for(group, first) + splits_for(group, second)
   }

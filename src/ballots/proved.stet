@@ -4,10 +4,11 @@ import ./ballot { BallotContest, is_ballot_for, look_is_what_is_read, read_the_s
 import ./coverage { Division, overlap_nowhere }
 import ./election { Contest, Election }
 import ./geography { Geography, Split, are_all_apart, has_split_for, lies_in }
+import ./listing { Listing, splits_for }
 import ./name_order { start_is_unique }
 import ./numbering { Numbering, is_numbered_well }
 import ./plan { Plan, generate }
-import ./primary { is_listed_well, splits_for }
+import ./primary { is_listed_well }
 
 // No voter is left out of the plan, or listed in it twice. Outside a primary, the one group is
 // everyone.
@@ -20,12 +21,12 @@ pub proof fn voters_are_listed_once(
   require election.has_group(group)
   claim if generate(election, map, previous) returns plan {
     every _, units in map.precincts {
-      every unit in units { times_listed(unit, splits_for(group, plan.splits())) == 1 }
+      every unit in units { times_listed(unit, splits_for(group, plan.listings())) == 1 }
     }
   }
 
   if generate(election, map, previous) returns plan {
-    spec listed = splits_for(group, plan.splits())
+    spec listed = splits_for(group, plan.listings())
     prove every precinct, units in map.precincts {
       every unit in units { times_listed(unit, listed) == 1 }
     } by {
@@ -41,13 +42,13 @@ pub proof fn voters_are_listed_once(
 // them, whatever their groups.
 pub proof fn only_boundaries_part_voters(election: Election, map: Geography, previous: Numbering) {
   claim if generate(election, map, previous) returns plan {
-    every split in plan.splits() {
-      every other in plan.splits() { follow_boundaries(split.whole(), other.whole(), map) }
+    every listing in plan.listings() {
+      every other in plan.listings() { follow_boundaries(listing.split(), other.split(), map) }
     }
   }
 
   if generate(election, map, previous) returns plan {
-    prove every split in plan.splits() { map.splits().has(split.whole()) }
+    prove every listing in plan.listings() { map.splits().has(listing.split()) }
     prove every split in map.splits() {
       every other in map.splits() { follow_boundaries(split, other, map) }
     } by {
@@ -65,30 +66,30 @@ pub proof fn voters_get_their_contests_once(
   group: Text,
 ) {
   claim if generate(election, map, previous) returns plan {
-    plan.every_split((split, ballot) => every unit in split.units {
-      if split.is_for(group) { has_own_contests_once(ballot, unit, group, election, map) }
+    plan.every_listing((listing, ballot) => every unit in listing.units {
+      if listing.is_for(group) { has_own_contests_once(ballot, unit, group, election, map) }
     })
   }
 
   if generate(election, map, previous) returns plan {
     prove every style in plan.styles {
-      every split in style.splits {
-        every unit in split.units {
-          if split.is_for(group) {
+      every listing in style.splits {
+        every unit in listing.units {
+          if listing.is_for(group) {
             has_own_contests_once(style.ballot, unit, group, election, map)
           }
         }
       }
     } by {
-      listing_suits_units(style.ballot, split, group, election, map, map.splits())
+      listing_suits_units(style.ballot, listing, group, election, map, map.splits())
     }
 
-    prove every split in plan.without_ballot {
-      every unit in split.units {
-        if split.is_for(group) { has_own_contests_once([], unit, group, election, map) }
+    prove every listing in plan.without_ballot {
+      every unit in listing.units {
+        if listing.is_for(group) { has_own_contests_once([], unit, group, election, map) }
       }
     } by {
-      listing_suits_units([], split, group, election, map, map.splits())
+      listing_suits_units([], listing, group, election, map, map.splits())
     }
   }
 }
@@ -205,17 +206,17 @@ pub proof fn precincts_get_just_their_voters(
 
   claim if generate(election, map, previous) returns plan
       and plan.for_precinct(precinct) returns own {
-    times_listed(unit, splits_for(group, own.splits()))
+    times_listed(unit, splits_for(group, own.listings()))
       == if lies_in(unit, map.precincts, precinct) { 1 } else { 0 }
   }
 
   if generate(election, map, previous) returns plan {
     voters_are_listed_once(election, map, previous, group)
-    precinct_keeps_own_units(plan.splits(), precinct, unit, group, map)
+    precinct_keeps_own_units(plan.listings(), precinct, unit, group, map)
     if lies_in(unit, map.precincts, precinct) {
-      prove times_listed(unit, splits_for(group, plan.splits())) == 1
-      prove not plan.splits().filter(split => split.precinct == precinct).is_empty()
-      prove not plan.every_split((split, _) => split.precinct != precinct)
+      prove times_listed(unit, splits_for(group, plan.listings())) == 1
+      prove not plan.listings().filter(listing => listing.precinct == precinct).is_empty()
+      prove not plan.every_listing((listing, _) => listing.precinct != precinct)
     }
   }
 }
@@ -295,37 +296,45 @@ proof fn listed_once(unit: Text, precinct: Text, splits: [Split], map: Geography
 }
 
 proof fn precinct_keeps_own_units(
-  listings: [Split],
+  listings: [Listing],
   precinct: Text,
   unit: Text,
   group: Text,
   map: Geography,
 ) {
-  require overlap_nowhere(map.precincts), every split in listings { map.agrees_with(split) }
-  claim times_listed(unit, splits_for(group, listings.filter(split => split.precinct == precinct)))
+  require overlap_nowhere(map.precincts),
+    every listing in listings { map.agrees_with(listing.split()) }
+  claim times_listed(
+    unit,
+    splits_for(group, listings.filter(listing => listing.precinct == precinct)),
+  )
     == if lies_in(unit, map.precincts, precinct) {
       times_listed(unit, splits_for(group, listings))
     } else {
       0
     }
 
-  spec own = listings.filter(split => split.precinct == precinct)
+  spec own = listings.filter(listing => listing.precinct == precinct)
   count_by_listing(listings, unit, group)
   count_by_listing(own, unit, group)
-  filter_sum(listings, split => split.precinct == precinct, split => times_in(split, unit, group))
-  prove every split in listings {
-    times_in(split, unit, group) == 0
-      or (split.precinct == precinct) == lies_in(unit, map.precincts, precinct)
+  filter_sum(
+    listings,
+    listing => listing.precinct == precinct,
+    listing => times_in(listing, unit, group),
+  )
+  prove every listing in listings {
+    times_in(listing, unit, group) == 0
+      or (listing.precinct == precinct) == lies_in(unit, map.precincts, precinct)
   }
 }
 
-spec fn times_in(listing: Split, unit: Text, group: Text) -> Int {
+spec fn times_in(listing: Listing, unit: Text, group: Text) -> Int {
   if listing.is_for(group) { listing.units.count_of(unit) } else { 0 }
 }
 
-proof fn count_by_listing(listings: [Split], unit: Text, group: Text) {
+proof fn count_by_listing(listings: [Listing], unit: Text, group: Text) {
   claim times_listed(unit, splits_for(group, listings))
-    == listings.sum(split => times_in(split, unit, group))
+    == listings.sum(listing => times_in(listing, unit, group))
 }
 
 proof fn apart_by_boundaries(split: Split, other: Split, map: Geography) {
@@ -368,7 +377,7 @@ proof fn rules_allow_one_printing(
 
 proof fn listing_suits_units(
   ballot: [BallotContest],
-  split: Split,
+  listing: Listing,
   group: Text,
   election: Election,
   map: Geography,
@@ -376,17 +385,17 @@ proof fn listing_suits_units(
 ) {
   require election.contests.all_distinct(contest => contest.id)
   require every contest in election.contests { contest.names_known_parties(election.parties) }
-  require map.agrees_with(split), is_listed_well(split, ballot, election, splits)
-  claim every unit in split.units {
-    if split.is_for(group) { has_own_contests_once(ballot, unit, group, election, map) }
+  require map.agrees_with(listing.split()), is_listed_well(listing, ballot, election, splits)
+  claim every unit in listing.units {
+    if listing.is_for(group) { has_own_contests_once(ballot, unit, group, election, map) }
   }
 
-  if split.is_for(group) {
-    if split.parties is none {
+  if listing.is_for(group) {
+    if listing.parties is none {
       filter_all(election.contests, contest => contest.is_for(group))
     }
 
-    ballot_suits_units(ballot, split.whole(), group, election, map, splits)
+    ballot_suits_units(ballot, listing.split(), group, election, map, splits)
   }
 }
 

@@ -6,7 +6,7 @@ import json
 import printf
 import ./ballot { BallotContest }
 import ./election { unaffiliated }
-import ./geography { Split }
+import ./listing { Listing }
 import ./plan { Plan }
 
 // Lists each style's splits and ballot, for staff to proofread.
@@ -19,12 +19,12 @@ pub fn as_text(plan: Plan) -> Text {
   text.add("\n")
   for style in plan.styles {
     text.add("\nStyle {style.number}\n")
-    for split in style.splits { add_line(edit text, describe_split(split)) }
+    for listing in style.splits { add_line(edit text, describe_listing(listing)) }
     for contest in style.ballot { add_contest(edit text, contest) }
   }
 
   if not plan.without_ballot.is_empty() { text.add("\nNo ballot\n") }
-  for split in plan.without_ballot { add_line(edit text, describe_split(split)) }
+  for listing in plan.without_ballot { add_line(edit text, describe_listing(listing)) }
   text
 }
 
@@ -60,7 +60,7 @@ pub fn as_csv(plan: Plan, is_primary: Bool = false) -> Text {
 }
 
 pub fn has_party_column(plan: Plan, is_primary: Bool) -> Bool {
-  plan.has_groups() or (is_primary and not plan.any_split(_ => true))
+  plan.has_groups() or (is_primary and not plan.any_listing(_ => true))
 }
 
 // Has the whole plan, which `input.read_plan` reads back.
@@ -80,17 +80,17 @@ pub spec fn header_line(is_primary: Bool) -> List<u8> {
   }
 }
 
-// The lines for each unit of these splits, which all have this style.
-pub spec fn unit_lines(splits: [Split], style: Str) -> List<u8> {
-  splits.flat_map(split => split.units.flat_map(unit => group_lines(unit, split, style)))
+// The lines for each unit of these listings, which all have this style.
+pub spec fn unit_lines(listings: [Listing], style: Str) -> List<u8> {
+  listings.flat_map(listing => listing.units.flat_map(unit => group_lines(unit, listing, style)))
 }
 
-// A line for each group that the split is listed for, or just one if it's for everyone.
-pub spec fn group_lines(unit: Text, split: Split, style: Str) -> List<u8> {
-  match split.parties {
+// A line for each group that the listing is for, or just one if it's for everyone.
+pub spec fn group_lines(unit: Text, listing: Listing, style: Str) -> List<u8> {
+  match listing.parties {
     some(groups) =>
-      groups.flat_map(group => csv_line([unit, split.precinct, split.id(), group, style]))
-    none => csv_line([unit, split.precinct, split.id(), style])
+      groups.flat_map(group => csv_line([unit, listing.precinct, listing.id(), group, style]))
+    none => csv_line([unit, listing.precinct, listing.id(), style])
   }
 }
 
@@ -98,39 +98,46 @@ spec fn is_plain(table: csv.Writer) -> Bool {
   not table.escapes_formulas() and table.separator_byte() == ',' and table.row_ending() == :lf
 }
 
-fn add_rows(edit table: csv.Writer, splits: [Split], style: Str) {
+fn add_rows(edit table: csv.Writer, listings: [Listing], style: Str) {
   proved require is_plain(table)
   claim is_plain(table)
-  claim table.pending_text() == (old table).pending_text() + unit_lines(splits, style)
+  claim table.pending_text() == (old table).pending_text() + unit_lines(listings, style)
 
-  for split in splits {
-    for unit in split.units { add_unit(edit table, unit, split, style) }
+  for listing in listings {
+    for unit in listing.units { add_unit(edit table, unit, listing, style) }
   }
 }
 
-fn add_unit(edit table: csv.Writer, unit: Text, split: Split, style: Str) {
+fn add_unit(edit table: csv.Writer, unit: Text, listing: Listing, style: Str) {
   proved require is_plain(table)
   claim is_plain(table)
-  claim table.pending_text() == (old table).pending_text() + group_lines(unit, split, style)
+  claim table.pending_text() == (old table).pending_text() + group_lines(unit, listing, style)
 
-  match split.parties {
+  match listing.parties {
     some(groups) => for group in groups {
-      table.write_row([unit, split.precinct, split.id(), group, style])
+      table.write_row([unit, listing.precinct, listing.id(), group, style])
     }
-    none => table.write_row([unit, split.precinct, split.id(), style])
+    none => table.write_row([unit, listing.precinct, listing.id(), style])
   }
 }
 
 // However often a primary lists a split, just one of the listings is for its unaffiliated voters.
-fn count_splits(listed: [Split]) -> Int { listed.count(split => split.is_for(unaffiliated)) }
+fn count_splits(listings: [Listing]) -> Int {
+  listings.count(listing => listing.is_for(unaffiliated))
+}
 
 // A line break in a name could otherwise pass for another line of the report.
 fn add_line(edit text: Text, line: Str) { text.add("  {printf.replace_control_chars(line)}\n") }
 
-fn describe_split(split: Split) -> Text {
-  districts = if split.districts.is_empty() { "no district" } else { split.districts.join(", ") }
-  groups = if split.parties is some(parties) { " for {parties.join(", ")}" } else { "" }
-  "Split {split.id()} ({split.units.size.with_noun("unit", "units")} in {districts}){groups}"
+fn describe_listing(listing: Listing) -> Text {
+  districts = if listing.districts.is_empty() {
+    "no district"
+  } else {
+    listing.districts.join(", ")
+  }
+
+  groups = if listing.parties is some(parties) { " for {parties.join(", ")}" } else { "" }
+  "Split {listing.id()} ({listing.units.size.with_noun("unit", "units")} in {districts}){groups}"
 }
 
 fn add_contest(edit text: Text, contest: BallotContest) {

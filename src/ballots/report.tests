@@ -50,13 +50,13 @@ fn each_group(parties: List<Text>?) -> List<Text?> {
 fn Sketch.number_of(self, at: Int) -> Int { @styles[..=at].sum(style => style.step) }
 
 // Each unit's id ends with a count, so that no two are the same.
-fn Sketch.make_splits(
+fn Sketch.make_listings(
   self,
   sketches: [SplitSketch],
   style: Int?,
   edit placed: List<Placed>,
-) -> List<Split> {
-  var splits = List<Split>()
+) -> List<Listing> {
+  var listings = List<Listing>()
   for sketch in sketches {
     precinct = sketch.precinct.text
     parties: List<Text>? = if @is_primary { sketch.groups(word => word.text) } else { none }
@@ -70,10 +70,10 @@ fn Sketch.make_splits(
     }
 
     districts = sketch.districts.map(word => "{word.text}")
-    splits.push(Split { precinct, number: sketch.number, districts, units, parties })
+    listings.push(Listing { precinct, number: sketch.number, districts, units, parties })
   }
 
-  splits
+  listings
 }
 
 fn Sketch.build(self) -> (Plan, List<Placed>) {
@@ -86,10 +86,10 @@ fn Sketch.build(self) -> (Plan, List<Placed>) {
       candidates: contest.candidates.map(word => "{word.text}"),
     })
 
-    styles.push(Style { number, ballot, splits: @make_splits(style.splits, number, edit placed) })
+    styles.push(Style { number, ballot, splits: @make_listings(style.splits, number, edit placed) })
   }
 
-  without_ballot = @make_splits(@without_ballot, none, edit placed)
+  without_ballot = @make_listings(@without_ballot, none, edit placed)
   next_number = @styles.sum(style => style.step) + 1
   (Plan { styles, without_ballot, next_number }, placed)
 }

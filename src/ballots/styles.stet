@@ -1,23 +1,23 @@
-// Groups the splits that have the same ballot into numbered styles.
+// Groups the listings that have the same ballot into numbered styles.
 part styles_lemmas
 
 import ./ballot { Ballot, look_of }
-import ./geography { Split }
+import ./listing { Listing }
 import ./numbering { Numbering }
 import ./plan { Plan, Style, are_told_by_look }
 import ./problems { Refused }
 
-// New styles are numbered in the order of their first splits.
-internal fn into_styles(splits: [Split], ballots: [Ballot], previous: Numbering) -> Plan
+// New styles are numbered in the order of their first listings.
+internal fn into_styles(listings: [Listing], ballots: [Ballot], previous: Numbering) -> Plan
     fails Refused {
-  proved require splits.size == ballots.size
+  proved require listings.size == ballots.size
   proved require are_told_by_look(ballots)
-  claim if previous.next + splits.size <= Int.max_value() { succeeds }
+  claim if previous.next + listings.size <= Int.max_value() { succeeds }
   claim if succeeds {
-    result.every_split((split, ballot) => gets(split, ballot, splits, ballots))
+    result.every_listing((listing, ballot) => gets(listing, ballot, listings, ballots))
   }
 
-  claim if succeeds { is_permutation(result.splits(), splits) }
+  claim if succeeds { is_permutation(result.listings(), listings) }
   claim if succeeds {
     every style in result.styles { style.is_used() }
   }
@@ -26,8 +26,8 @@ internal fn into_styles(splits: [Split], ballots: [Ballot], previous: Numbering)
   claim if succeeds { result.styles.all_distinct(style => style.number) }
   claim if succeeds { result.continues(previous) }
 
-  groups = group_by_ballot(splits, ballots)
-  without_ballot = groups.get(Ballot()) else List<Split>()
+  groups = group_by_ballot(listings, ballots)
+  without_ballot = groups.get(Ballot()) else List<Listing>()
   distinct = groups.keys().filter(ballot => not ballot.is_empty())
   (numbers, next_number) = previous.assign(distinct)
   styles = List.filled_by(distinct.size, at => Style {
@@ -57,41 +57,43 @@ fn in_number_order(styles: [Style]) -> List<Style> {
   sorted
 }
 
-spec fn gets(split: Split, ballot: Ballot, splits: [Split], ballots: [Ballot]) -> Bool {
-  any at, other in splits { other == split and ballots.get(at) == ballot }
+spec fn gets(listing: Listing, ballot: Ballot, listings: [Listing], ballots: [Ballot]) -> Bool {
+  any at, other in listings { other == listing and ballots.get(at) == ballot }
 }
 
-fn group_by_ballot(splits: [Split], ballots: [Ballot]) -> Map<Ballot, List<Split>> {
-  proved require splits.size == ballots.size
-  claim every at, split in splits {
-    result.get(ballots[at]) is some(members) and members.has(split)
+fn group_by_ballot(listings: [Listing], ballots: [Ballot]) -> Map<Ballot, List<Listing>> {
+  proved require listings.size == ballots.size
+  claim every at, listing in listings {
+    result.get(ballots[at]) is some(members) and members.has(listing)
   }
 
   claim every ballot, members in result {
-    every split in members { gets(split, ballot, splits, ballots) }
+    every listing in members { gets(listing, ballot, listings, ballots) }
   }
 
-  claim result.size <= splits.size
+  claim result.size <= listings.size
   claim every _, members in result { not members.is_empty() }
-  claim every split: Split { count_in_groups(result, split) == splits.count_of(split) }
+  claim every listing: Listing {
+    count_in_groups(result, listing) == listings.count_of(listing)
+  }
 
-  var groups = Map<Ballot, List<Split>>()
-  for done, split in splits {
+  var groups = Map<Ballot, List<Listing>>()
+  for done, listing in listings {
     invariant every at in 0..done {
-      groups.get(ballots[at]) is some(members) and members.has(splits[at])
+      groups.get(ballots[at]) is some(members) and members.has(listings[at])
     }
 
     invariant every ballot, members in groups {
-      every member in members { gets(member, ballot, splits, ballots) }
+      every member in members { gets(member, ballot, listings, ballots) }
     }
 
     invariant groups.size <= done
     invariant every _, members in groups { not members.is_empty() }
-    invariant every member: Split {
-      count_in_groups(groups, member) == splits[..done].count_of(member)
+    invariant every member: Listing {
+      count_in_groups(groups, member) == listings[..done].count_of(member)
     }
 
-    groups.get_or_insert(ballots[done], []).push(split)
+    groups.get_or_insert(ballots[done], []).push(listing)
   }
 
   groups
