@@ -7,7 +7,7 @@ import ./ballot {
 import ./coverage { precinct_problems, precincts_tile }
 import ./election { Election }
 import ./geography { Geography, Split }
-import ./listing { splits_for }
+import ./listing { ListedBallot, listings_of, order_keeps_groups, splits_for }
 import ./primary { is_listed_well, list_by_group }
 import ./problems { Refused }
 import ./spelling { as_seen }
@@ -80,10 +80,10 @@ pub fn generate(election: Election, map: Geography, previous: Numbering = Number
 
   index = SplitIndex(map.splits())
   check_input(election, map, index)
-  (listings, ballots) = list_by_group(election, index.splits, ballots_for(election, index))
-  proof looks_tell_ballots_apart(listings, ballots, election, map, index.splits)
-  plan = into_styles(listings, ballots, previous)
-  proof order_keeps_groups(plan.listings(), listings)
+  listed = list_by_group(election, index.splits, ballots_for(election, index))
+  proof looks_tell_ballots_apart(listed, election, map, index.splits)
+  plan = into_styles(listed, previous)
+  proof order_keeps_groups(plan.listings(), listings_of(listed))
   plan
 }
 

@@ -1,20 +1,6 @@
-// Shows that a precinct's part loses none of its splits, that sorting keeps each group's, and that
-// no two of a run's ballots look the same.
+// Shows that a precinct's part loses none of its splits, and that no two of a run's ballots look
+// the same.
 part of plan
-
-proof fn order_keeps_groups(sorted: [Listing], listings: [Listing]) {
-  require is_permutation(sorted, listings)
-  claim every group: Text {
-    is_permutation(splits_for(group, sorted), splits_for(group, listings))
-  } by {
-    permutation_filter(sorted, listings, listing => listing.is_for(group))
-    permutation_map(
-      sorted.filter(listing => listing.is_for(group)),
-      listings.filter(listing => listing.is_for(group)),
-      listing => listing.split(),
-    )
-  }
-}
 
 // Leaving out the styles that a precinct doesn't use loses none of its splits.
 proof fn used_styles_hold_precinct(own: [Style], styles: [Style], precinct: Text) {
@@ -52,20 +38,24 @@ spec fn is_from(printed: BallotContest, election: Election) -> Bool {
 // An election has no two contests whose ids look the same, and a contest has no two such names. So
 // its ballots only ever spell each in one way.
 proof fn looks_tell_ballots_apart(
-  listings: [Listing],
-  ballots: [Ballot],
+  listed: [ListedBallot],
   election: Election,
   map: Geography,
   splits: [Split],
 ) {
-  require election.is_well_formed(map), listings.size == ballots.size
-  require every at, listing in listings { is_listed_well(listing, ballots[at], election, splits) }
+  spec ballots = listed.map(entry => entry.ballot)
+
+  require election.is_well_formed(map)
+  require every entry in listed {
+    is_listed_well(entry.listing, entry.ballot, election, splits)
+  }
+
   claim are_told_by_look(ballots)
 
   prove every at, ballot in ballots {
     every printed in ballot { is_from(printed, election) }
   } by {
-    listing_is_from_election(listings[at], ballot, election, splits)
+    listing_is_from_election(listed[at].listing, ballot, election, splits)
   }
 
   prove every ballot in ballots {

@@ -5,7 +5,7 @@ pub module
 import ./ballot { Ballot, BallotContest, is_ballot_for, shows }
 import ./election { Contest, Election, unaffiliated }
 import ./geography { Split }
-import ./listing { Listing, splits_for }
+import ./listing { ListedBallot, Listing, listings_of, splits_for }
 
 // The listing is of one of `splits`. It has groups just in a primary, and the ballot is right for
 // each of them.
@@ -29,12 +29,12 @@ pub spec fn is_listed_well(
 }
 
 // Takes the ballot that each split would have if it got every party's contests. Lists the split
-// once for each ballot that any of its groups gets, and returns those listings with their ballots.
+// once for each ballot that any of its groups gets.
 internal fn list_by_group(
   election: Election,
   splits: [Split],
   take full_ballots: List<Ballot>,
-) -> (List<Listing>, List<Ballot>) {
+) -> List<ListedBallot> {
   proved require splits.size == full_ballots.size
   proved require election.contests.all_distinct(contest => contest.id)
   proved require not election.parties.has(unaffiliated)
@@ -42,44 +42,58 @@ internal fn list_by_group(
     is_ballot_for(full_ballots[at], split, election.contests, election, splits)
   }
 
-  claim result.0.size == result.1.size
-  claim result.0.size <= splits.size * (election.parties.size + 1)
-  claim every at, listing in result.0 { is_listed_well(listing, result.1[at], election, splits) }
+  claim result.size <= splits.size * (election.parties.size + 1)
+  claim every entry in result {
+    is_listed_well(entry.listing, entry.ballot, election, splits)
+  }
+
   claim every group: Text {
-    if election.has_group(group) { splits_for(group, result.0) == splits }
+    if election.has_group(group) { splits_for(group, listings_of(result)) == splits }
   }
 
-  claim if not election.is_primary() { result.0 == splits.map(split => Listing.of(split)) }
-
-  if not election.is_primary() {
-    return (splits.map(split => Listing.of(split)), full_ballots)
+  claim if not election.is_primary() {
+    listings_of(result) == splits.map(split => Listing.of(split))
   }
+
+  if not election.is_primary() { return list_for_everyone(splits, full_ballots) }
 
   ids = contest_ids(election)
-  var listings = List<Listing>(), ballots = List<Ballot>()
+  var listed = List<ListedBallot>()
   for done, split in splits {
-    invariant listings.size == ballots.size and listings.size <= done * (election.parties.size + 1)
-    invariant every at, listing in listings {
-      is_listed_well(listing, ballots[at], election, splits)
+    invariant listed.size <= done * (election.parties.size + 1)
+    invariant every entry in listed {
+      is_listed_well(entry.listing, entry.ballot, election, splits)
     }
 
     invariant every group: Text {
-      if election.has_group(group) { splits_for(group, listings) == splits[..done] }
+      if election.has_group(group) { splits_for(group, listings_of(listed)) == splits[..done] }
     }
 
-    (own_listings, own_ballots) = list_split(split, full_ballots[done], ids)
-    prove every at, listing in own_listings {
-      is_listed_well(listing, own_ballots[at], election, splits)
+    own = list_split(split, full_ballots[done], ids)
+    prove every entry in own {
+      is_listed_well(entry.listing, entry.ballot, election, splits)
     } by {
       ballots_suit_groups(split, full_ballots[done], ids, election, splits)
     }
 
-    proof joining_keeps_groups(listings, own_listings)
-    listings += own_listings
-    ballots += own_ballots
+    proof joining_keeps_groups(listed, own)
+    listed += own
   }
 
-  (listings, ballots)
+  listed
+}
+
+fn list_for_everyone(splits: [Split], take ballots: List<Ballot>) -> List<ListedBallot> {
+  proved require splits.size == ballots.size
+  claim listings_of(result) == splits.map(split => Listing.of(split))
+  claim every at, entry in result { entry.ballot == (old ballots)[at] }
+
+  var listed = List<ListedBallot>()
+  for at, ballot in take ballots {
+    listed.push(ListedBallot { listing: Listing.of(splits[at]), ballot })
+  }
+
+  listed
 }
 
 // The ids of each group's contests, with the groups in party order.
@@ -109,27 +123,28 @@ fn contest_ids(election: Election) -> ContestIds {
 fn only(full: Ballot, ids: Set<Text>) -> Ballot { full.filter(printed => ids.has(printed.id)) }
 
 // The listings are in the order of their first groups.
-fn list_split(split: Split, full: Ballot, ids: ContestIds) -> (List<Listing>, List<Ballot>) {
-  claim result.0.size == result.1.size and result.0.size <= ids.size
-  claim every at, listing in result.0 {
-    listing.split() == split
-      and listing.parties is some(groups)
+fn list_split(split: Split, full: Ballot, ids: ContestIds) -> List<ListedBallot> {
+  claim result.size <= ids.size
+  claim every entry in result {
+    entry.listing.split() == split
+      and entry.listing.parties is some(groups)
       and not groups.is_empty()
       and groups.all_distinct(group => group)
-      and every group in groups { ids.has(group) and result.1[at] == only(full, ids[group]) }
+      and every group in groups { ids.has(group) and entry.ballot == only(full, ids[group]) }
   }
 
-  claim every group, _ in ids { splits_for(group, result.0) == [split] }
+  claim every group, _ in ids { splits_for(group, listings_of(result)) == [split] }
 
-  entries = groups_by_ballot(full, ids).entry_list()
-  listings = entries.map(entry => Listing.of(split, entry.value))
-  prove every group, _ in ids { splits_for(group, listings) == [split] } by {
-    if entries.find_where(entry => entry.key == only(full, ids[group])) is some(at) {
-      listed_for_one(listings, at, group)
+  listed = groups_by_ballot(full, ids)
+    .entry_list()
+    .map(entry => ListedBallot { listing: Listing.of(split, entry.value), ballot: entry.key })
+  prove every group, _ in ids { splits_for(group, listings_of(listed)) == [split] } by {
+    if listed.find_where(entry => entry.ballot == only(full, ids[group])) is some(at) {
+      listed_for_one(listings_of(listed), at, group)
     }
   }
 
-  (listings, entries.map(entry => entry.key))
+  listed
 }
 
 fn groups_by_ballot(full: Ballot, ids: ContestIds) -> Map<Ballot, List<Text>> {
@@ -167,9 +182,10 @@ proof fn listed_for_one(listings: [Listing], at: Int, group: Text) {
   prove listings.filter(listing => listing.is_for(group)).size == 1
 }
 
-proof fn joining_keeps_groups(first: [Listing], second: [Listing]) {
+proof fn joining_keeps_groups(first: [ListedBallot], second: [ListedBallot]) {
   claim every group: Text {
-    splits_for(group, first + second) == splits_for(group, first) + splits_for(group, second)
+    splits_for(group, listings_of(first + second))
+      == splits_for(group, listings_of(first)) + splits_for(group, listings_of(second))
   }
 }
 

@@ -2,22 +2,20 @@
 part styles_lemmas
 
 import ./ballot { Ballot, look_of }
-import ./listing { Listing }
+import ./listing { ListedBallot, Listing, listings_of }
 import ./numbering { Numbering }
 import ./plan { Plan, Style, are_told_by_look }
 import ./problems { Refused }
 
 // New styles are numbered in the order of their first listings.
-internal fn into_styles(listings: [Listing], ballots: [Ballot], previous: Numbering) -> Plan
-    fails Refused {
-  proved require listings.size == ballots.size
-  proved require are_told_by_look(ballots)
-  claim if previous.next + listings.size <= Int.max_value() { succeeds }
+internal fn into_styles(listed: [ListedBallot], previous: Numbering) -> Plan fails Refused {
+  proved require are_told_by_look(listed.map(entry => entry.ballot))
+  claim if previous.next + listed.size <= Int.max_value() { succeeds }
   claim if succeeds {
-    result.every_listing((listing, ballot) => gets(listing, ballot, listings, ballots))
+    result.every_listing((listing, ballot) => gets(listing, ballot, listed))
   }
 
-  claim if succeeds { is_permutation(result.listings(), listings) }
+  claim if succeeds { is_permutation(result.listings(), listings_of(listed)) }
   claim if succeeds {
     every style in result.styles { style.is_used() }
   }
@@ -26,7 +24,7 @@ internal fn into_styles(listings: [Listing], ballots: [Ballot], previous: Number
   claim if succeeds { result.styles.all_distinct(style => style.number) }
   claim if succeeds { result.continues(previous) }
 
-  groups = group_by_ballot(listings, ballots)
+  groups = group_by_ballot(listed)
   without_ballot = groups.get(Ballot()) else List<Listing>()
   distinct = groups.keys().filter(ballot => not ballot.is_empty())
   (numbers, next_number) = previous.assign(distinct)
@@ -57,43 +55,42 @@ fn in_number_order(styles: [Style]) -> List<Style> {
   sorted
 }
 
-spec fn gets(listing: Listing, ballot: Ballot, listings: [Listing], ballots: [Ballot]) -> Bool {
-  any at, other in listings { other == listing and ballots.get(at) == ballot }
+spec fn gets(listing: Listing, ballot: Ballot, listed: [ListedBallot]) -> Bool {
+  any entry in listed { entry.listing == listing and entry.ballot == ballot }
 }
 
-fn group_by_ballot(listings: [Listing], ballots: [Ballot]) -> Map<Ballot, List<Listing>> {
-  proved require listings.size == ballots.size
-  claim every at, listing in listings {
-    result.get(ballots[at]) is some(members) and members.has(listing)
+fn group_by_ballot(listed: [ListedBallot]) -> Map<Ballot, List<Listing>> {
+  claim every entry in listed {
+    result.get(entry.ballot) is some(members) and members.has(entry.listing)
   }
 
   claim every ballot, members in result {
-    every listing in members { gets(listing, ballot, listings, ballots) }
+    every listing in members { gets(listing, ballot, listed) }
   }
 
-  claim result.size <= listings.size
+  claim result.size <= listed.size
   claim every _, members in result { not members.is_empty() }
   claim every listing: Listing {
-    count_in_groups(result, listing) == listings.count_of(listing)
+    count_in_groups(result, listing) == listings_of(listed).count_of(listing)
   }
 
   var groups = Map<Ballot, List<Listing>>()
-  for done, listing in listings {
-    invariant every at in 0..done {
-      groups.get(ballots[at]) is some(members) and members.has(listings[at])
+  for done, entry in listed {
+    invariant every earlier in listed[..done] {
+      groups.get(earlier.ballot) is some(members) and members.has(earlier.listing)
     }
 
     invariant every ballot, members in groups {
-      every member in members { gets(member, ballot, listings, ballots) }
+      every member in members { gets(member, ballot, listed) }
     }
 
     invariant groups.size <= done
     invariant every _, members in groups { not members.is_empty() }
     invariant every member: Listing {
-      count_in_groups(groups, member) == listings[..done].count_of(member)
+      count_in_groups(groups, member) == listings_of(listed[..done]).count_of(member)
     }
 
-    groups.get_or_insert(ballots[done], []).push(listing)
+    groups.get_or_insert(entry.ballot, []).push(entry.listing)
   }
 
   groups
