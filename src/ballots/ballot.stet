@@ -5,45 +5,12 @@ import ./election { Contest, Election }
 import ./geography { Split }
 import ./problems { Problem, Refused }
 import ./rotation { is_rotated, rotated }
-import ./spelling { as_seen }
 import ./split_index { SplitIndex }
 
 // A contest as it's printed, with its candidates from top to bottom.
 pub data BallotContest { id: Text, title: Text, candidates: List<Text> }
 
 pub type Ballot = List<BallotContest>
-
-// The ballots differ only in ways that a reader wouldn't see.
-pub spec fn read_the_same(ballot: [BallotContest], other: [BallotContest]) -> Bool {
-  ballot.size == other.size and every at, printed in ballot { printed.reads_as(other[at]) }
-}
-
-pub spec fn BallotContest.reads_as(self, other: BallotContest) -> Bool {
-  as_seen(@id) == as_seen(other.id)
-    and as_seen(@title) == as_seen(other.title)
-    and @candidates.size == other.candidates.size
-    and every at, name in @candidates { as_seen(name) == as_seen(other.candidates[at]) }
-}
-
-// A key that ballots share just when they read the same.
-pub spec fn look_of(ballot: [BallotContest]) -> Ballot { ballot.map(printed => printed.look()) }
-
-pub spec fn BallotContest.look(self) -> BallotContest {
-  opaque
-  BallotContest {
-    id: as_seen(@id),
-    title: as_seen(@title),
-    candidates: @candidates.map(name => as_seen(name)),
-  }
-}
-
-internal proof fn look_is_what_is_read() {
-  claim every ballot: Ballot {
-    every other: Ballot {
-      (look_of(ballot) == look_of(other)) == read_the_same(ballot, other)
-    }
-  }
-}
 
 // The ballot has those of `contests` that are for the split's districts, in order, and no others.
 pub spec fn is_ballot_for(

@@ -1,16 +1,14 @@
 // The library's entry point. `generate` turns an election and its map into numbered ballot styles.
 part of plan
 
-import ./ballot {
-  BallotContest, ballots_for, can_lay_out, look_is_what_is_read, look_of, read_the_same,
-}
+import ./ballot { ballots_for, can_lay_out }
 import ./coverage { precinct_problems, precincts_tile }
 import ./election { Election }
 import ./geography { Geography, Split }
-import ./listing { ListedBallot, listings_of, order_keeps_groups, splits_for }
+import ./listing { listings_of, order_keeps_groups, splits_for }
+import ./look { look_of, looks_tell_ballots_apart }
 import ./primary { is_listed_well, list_by_group }
 import ./problems { Refused }
-import ./spelling { as_seen }
 import ./split_index { SplitIndex }
 import ./styles { into_styles }
 

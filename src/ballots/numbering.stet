@@ -1,21 +1,21 @@
 // Keeps style numbers stable from one run to the next, so that printed ballots stay valid.
 pub module
 
-import ./ballot { Ballot, BallotContest, look_of }
+import ./ballot { Ballot }
+import ./look { Look, LookCache, look_of }
 import ./plan { Plan }
 import ./problems { Refused }
-import ./spelling { as_seen }
 
 // The numbers of a run's ballots, by their looks. Those below `next` that no ballot has are
 // retired.
-pub type Numbering { pub readonly numbers: Map<Ballot, Int>, pub readonly next: Int }
+pub type Numbering { pub readonly numbers: Map<Look, Int>, pub readonly next: Int }
   claim @next >= 1
   claim is_one_to_one(@numbers, @next)
 
-spec fn is_one_to_one(numbers: Map<Ballot, Int>, next: Int) -> Bool {
-  every ballot, number in numbers {
+spec fn is_one_to_one(numbers: Map<Look, Int>, next: Int) -> Bool {
+  every look, number in numbers {
     1 <= number < next
-      and every other, its_number in numbers { other == ballot or its_number != number }
+      and every other, its_number in numbers { other == look or its_number != number }
   }
 }
 
@@ -53,14 +53,14 @@ pub fn Numbering.of(plan: Plan) -> Numbering fails Refused {
 
   if plan.precinct is some(precinct) { fail Refused { problems: [:partial_plan(precinct)] } }
   if plan.next_number < 1 { fail damaged(plan.next_number) }
-  var numbers = Map<Ballot, Int>(), used = Set<Int>(), looks = Looks {}
+  var numbers = Map<Look, Int>(), used = Set<Int>(), looks = LookCache()
   for done, style in plan.styles {
     invariant every _, number in numbers { used.has(number) }
     invariant every number: Int {
       used.has(number) == any earlier in plan.styles[..done] { earlier.number == number }
     }
 
-    look = looks.of(style.ballot)
+    look = looks.get(style.ballot)
     is_repeat = used.has(style.number) or numbers.has(look)
     if is_repeat or not 1 <= style.number < plan.next_number { fail damaged(style.number) }
     numbers[look] = style.number
@@ -89,12 +89,12 @@ internal fn Numbering.assign(self, ballots: [Ballot]) -> (List<Int>, Int) fails 
       and every at, number in numbers { 1 <= number < next and @allows(ballots[at], number) }
   }
 
-  var numbers = List<Int>(), next = @next, looks = Looks {}
+  var numbers = List<Int>(), next = @next, looks = LookCache()
   for done, ballot in ballots {
     invariant numbers.size == done and next >= @next and numbers.all_distinct(number => number)
     invariant every at, number in numbers { 1 <= number < next and @allows(ballots[at], number) }
 
-    if @numbers.get(looks.of(ballot)) is some(had) {
+    if @numbers.get(looks.get(ballot)) is some(had) {
       numbers.push(had)
     } else {
       numbers.push(next)
@@ -103,28 +103,4 @@ internal fn Numbering.assign(self, ballots: [Ballot]) -> (List<Int>, Int) fails 
   }
 
   (numbers, next)
-}
-
-// Thousands of ballots print a contest in the same way, so its look is only worked out once.
-type Looks { known: Map<BallotContest, BallotContest> = Map() }
-  claim every printed, look in @known { look == printed.look() }
-
-fn Looks.of(edit self, ballot: [BallotContest]) -> Ballot {
-  claim result == look_of(ballot)
-
-  var look = Ballot()
-  for done, printed in ballot {
-    invariant look.size == done and every at in 0..done { look[at] == ballot[at].look() }
-
-    look.push(@known.get_or_insert_by(printed, () => tidied(printed)))
-  }
-
-  look
-}
-
-fn tidied(printed: BallotContest) -> BallotContest {
-  claim result == printed.look()
-
-  candidates = printed.candidates.map(name => as_seen(name))
-  BallotContest { id: as_seen(printed.id), title: as_seen(printed.title), candidates }
 }

@@ -1,10 +1,11 @@
 // The harms that `generate` never does. Most are stated of a voter's map unit and the raw input, so
 // that they don't rely on how the rules in the other modules are worded.
-import ./ballot { BallotContest, is_ballot_for, look_is_what_is_read, read_the_same, shows }
+import ./ballot { BallotContest, is_ballot_for, shows }
 import ./coverage { Division, overlap_nowhere }
 import ./election { Contest, Election }
 import ./geography { Geography, Split, are_all_apart, has_split_for, lies_in }
 import ./listing { Listing, splits_for }
+import ./look { look_the_same, looks_are_what_is_seen }
 import ./name_order { start_is_unique }
 import ./numbering { Numbering, is_numbered_well }
 import ./plan { Plan, generate }
@@ -185,7 +186,7 @@ pub proof fn printed_ballots_stay_valid(
     keeps_numbers(was, now)
   }
 
-  look_is_what_is_read()
+  looks_are_what_is_seen()
 }
 
 // A polling place can always get its part of a run. None of its voters is left out of that or
@@ -224,7 +225,7 @@ pub proof fn precincts_get_just_their_voters(
 pub spec fn keeps_numbers(was: Plan, now: Plan) -> Bool {
   now.next_number >= was.next_number and every style in now.styles {
     (every earlier in was.styles {
-      (style.number == earlier.number) == read_the_same(style.ballot, earlier.ballot)
+      (style.number == earlier.number) == look_the_same(style.ballot, earlier.ballot)
     })
       and (style.number >= was.next_number
         or any earlier in was.styles { style.number == earlier.number })

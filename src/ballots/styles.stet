@@ -1,15 +1,16 @@
 // Groups the listings that have the same ballot into numbered styles.
 part styles_lemmas
 
-import ./ballot { Ballot, look_of }
+import ./ballot { Ballot }
 import ./listing { ListedBallot, Listing, listings_of }
+import ./look { differ_in_look, look_of }
 import ./numbering { Numbering }
-import ./plan { Plan, Style, are_told_by_look }
+import ./plan { Plan, Style }
 import ./problems { Refused }
 
 // New styles are numbered in the order of their first listings.
 internal fn into_styles(listed: [ListedBallot], previous: Numbering) -> Plan fails Refused {
-  proved require are_told_by_look(listed.map(entry => entry.ballot))
+  proved require differ_in_look(listed.map(entry => entry.ballot))
   claim if previous.next + listed.size <= Int.max_value() { succeeds }
   claim if succeeds {
     result.every_listing((listing, ballot) => gets(listing, ballot, listed))
