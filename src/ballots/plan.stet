@@ -124,6 +124,12 @@ pub fn Plan.has_groups(self) -> Bool {
   @any_listing(listing => listing.parties is not none)
 }
 
-internal fn Plan.any_listing(self, holds: fn(Listing) -> Bool) -> Bool {
+internal fn Plan.has_no_listings(self) -> Bool {
+  claim result == @listings().is_empty()
+
+  @without_ballot.is_empty() and @styles.all(style => style.splits.is_empty())
+}
+
+fn Plan.any_listing(self, holds: fn(Listing) -> Bool) -> Bool {
   @without_ballot.any(holds) or @styles.any(style => style.splits.any(holds))
 }

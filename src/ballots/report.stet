@@ -60,7 +60,7 @@ pub fn as_csv(plan: Plan, is_primary: Bool = false) -> Text {
 }
 
 pub fn has_party_column(plan: Plan, is_primary: Bool) -> Bool {
-  plan.has_groups() or (is_primary and not plan.any_listing(_ => true))
+  plan.has_groups() or (is_primary and plan.has_no_listings())
 }
 
 // Has the whole plan, which `input.read_plan` reads back.
@@ -72,8 +72,8 @@ pub fn as_json(plan: Plan) -> Text {
 
 pub spec fn csv_line(cells: [Text]) -> List<u8> { csv.format_row(cells, cells.size, ',') + "\n" }
 
-pub spec fn header_line(is_primary: Bool) -> List<u8> {
-  if is_primary {
+pub spec fn header_line(with_party_column: Bool) -> List<u8> {
+  if with_party_column {
     csv_line(["unit", "precinct", "split", "party", "style"])
   } else {
     csv_line(["unit", "precinct", "split", "style"])
