@@ -2,8 +2,10 @@
 import random
 import ./coverage { Division }
 import ./election { Candidate, Contest, Jurisdiction }
-import ./helpers { Spelling, areas, contest, election_of, partisan, primary_of, retyped, words }
-import ./rotation { PlaceKind, Rotation }
+import ./helpers {
+  Spelling, areas, contest, election_of, partisan, primary_of, retyped, rotating, words,
+}
+import ./rotation { Rotation }
 
 test "splits with the same ballot share a style, even if their districts or precincts differ" {
   election = election_of([contest("mayor", "city", "A B"), contest("ward", "north", "C")])
@@ -180,11 +182,7 @@ fn Role.add_to(self, edit election: Election, id: Text) {
   }
 }
 
-fn rotating(by: PlaceKind, id: Text) -> Jurisdiction {
-  Jurisdiction { rotation: Rotation { by, order: [id] } }
-}
-
-fn messages(election: Election, map: Geography) -> List<Text> {
+fn refusals(election: Election, map: Geography) -> List<Text> {
   _ = generate(election, map) catch e { return e.problems.map(problem => problem.text()) }
   []
 }
@@ -207,7 +205,7 @@ test "just the districts that the election doesn't name are refused, in the usua
   }
 
   unnamed = ids.filter(id => map.districts.has(id) and not named.has(id))
-  expect messages(election, map) == unnamed.map(id => {
+  expect refusals(election, map) == unnamed.map(id => {
     "district {id} (6 units) is on the map, but the election doesn't name it: correct its rows, or add it to other_districts"
   })
 }

@@ -2,6 +2,7 @@
 import random
 import ./election { Candidate, Contest, Election, Jurisdiction }
 import ./geography { Areas, Geography }
+import ./rotation { Count, PlaceKind, Rotation }
 
 // Reads text such as "P1: a b; P2: c".
 pub fn areas(text: Str) -> Areas {
@@ -29,6 +30,11 @@ pub fn contest(id: Str, districts: Str, names: Str) -> Contest {
 // An election whose one jurisdiction, which `contest` names, has these rules.
 pub fn election_of(contests: [Contest], rules: Jurisdiction = Jurisdiction {}) -> Election {
   Election { jurisdictions: Map.of_pairs([("county", rules)]), contests }
+}
+
+// Rules that rotate names through places such as "P1 P2".
+pub fn rotating(by: PlaceKind, order: Str, count: Count = :voting) -> Jurisdiction {
+  Jurisdiction { rotation: Rotation { by, order: words(order), count } }
 }
 
 pub fn partisan(contest: Contest, parties: Str) -> Contest {

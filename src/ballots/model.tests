@@ -96,7 +96,7 @@ fn map_of(units: [Unit], seed: u64) -> Geography {
 fn ids(districts: [District]) -> List<Text> { districts.map(district => "{district.name}") }
 
 // Each race has a jurisdiction of its own.
-fn election_of(races: [Race]) -> Election {
+fn nonpartisan_election(races: [Race]) -> Election {
   var jurisdictions = Map<Text, Jurisdiction>(), contests = List<Contest>()
   for at, race in races {
     rotation: Rotation? = match race.rule {
@@ -136,7 +136,7 @@ fn election_of(races: [Race]) -> Election {
   Election { divisions, jurisdictions, contests, other_districts: Set.of(ids([:school])) }
 }
 
-fn is_sound(unit: Unit) -> Bool {
+fn is_covered_once(unit: Unit) -> Bool {
   unit.precincts.size == 1
     and unit.districts.count(id => id is :east | :west) == 1
     and unit.districts.count(id => id is :north | :south) == unit.districts.count(id => id is :city)
@@ -242,7 +242,7 @@ test "each unit gets the model's ballot, and shares a split or a style just when
   seed: u64,
 ) {
   units = units_of(extra)
-  plan = generate(election_of(races), map_of(units, seed))
+  plan = generate(nonpartisan_election(races), map_of(units, seed))
   var answers = List<Answer>()
   for at, unit in units {
     found = answers_for("{at}", plan)
@@ -284,10 +284,10 @@ test "styles are refused just when the map has a gap or an overlap" (
   }
 
   is_off_the_map = last.precincts.is_empty() and last.districts.is_empty()
-  if is_sound(last) or is_off_the_map {
-    expect generate(election_of([]), map_of(units, 0)).styles == []
+  if is_covered_once(last) or is_off_the_map {
+    expect generate(nonpartisan_election([]), map_of(units, 0)).styles == []
   } else {
-    expect generate(election_of([]), map_of(units, 0)) fails Refused { .. }
+    expect generate(nonpartisan_election([]), map_of(units, 0)) fails Refused { .. }
   }
 }
 
@@ -297,8 +297,8 @@ test "the order of the map's rows changes nothing" (
   seed: u64,
 ) {
   units = units_of(extra)
-  expect generate(election_of(races), map_of(units, seed))
-    == generate(election_of(races), map_of(units, 0))
+  expect generate(nonpartisan_election(races), map_of(units, seed))
+    == generate(nonpartisan_election(races), map_of(units, 0))
 }
 
 test "listing more of the map's districts in other_districts changes nothing" (
@@ -307,7 +307,7 @@ test "listing more of the map's districts in other_districts changes nothing" (
   listed: List<District>,
 ) {
   map = map_of(units_of(extra), 0)
-  var election = election_of(races)
+  var election = nonpartisan_election(races)
   plan = generate(election, map)
   election.other_districts.extend(ids(listed))
   expect generate(election, map) == plan
@@ -320,7 +320,7 @@ test "no name comes first in two more of a contest's precincts than another does
 ) {
   fair = Race { ..race, rule: :by_precinct(:voting, seed) }
   var leaders = Map<Text, Text>()
-  for style in generate(election_of([fair]), map_of(units_of(extra), 0)).styles {
+  for style in generate(nonpartisan_election([fair]), map_of(units_of(extra), 0)).styles {
     leader = style.ballot[0].candidates.first() else continue
     for split in style.splits { leaders[split.precinct] = leader }
   }
@@ -335,7 +335,7 @@ test "over saved runs, a number never names two ballots" (
   var previous = Numbering(), issued = Map<Int, Ballot>()
   for (extra, first, second) in runs {
     units = units_of(extra)
-    plan = generate(election_of([first, second]), map_of(units, 0), previous)
+    plan = generate(nonpartisan_election([first, second]), map_of(units, 0), previous)
     for style in plan.styles {
       expect issued.get_or_insert(style.number, style.ballot) == style.ballot
     }
@@ -366,7 +366,7 @@ test "a rotation is refused just when it repeats a place, or has a voter at none
 ) {
   units = units_of(extra)
   places = [some(order.0), order.1, order.2].filter_map(place => place)
-  var election = election_of([race])
+  var election = nonpartisan_election([race])
   election.jurisdictions["j0"].rotation = Rotation { by: :district, order: ids(places), count }
   has_each_voter_once = units.all(
     unit => not votes_on(unit, race) or places.count(place => unit.districts.has(place)) == 1
@@ -397,7 +397,7 @@ fn Primary.parties_of(self, at: Int) -> List<Text> {
 }
 
 fn Primary.election(self) -> Election {
-  var election = election_of(@races.map(entry => entry.race))
+  var election = nonpartisan_election(@races.map(entry => entry.race))
   election.parties = Set.of(@parties())
   for at in 0..@races.size {
     if not @parties_of(at).is_empty() { election.contests[at].parties = Set.of(@parties_of(at)) }
@@ -521,7 +521,7 @@ test "a primary lists a split once under each of its styles, with its groups in 
   units = units_of(extra)
   primary = Primary { ..drawn, listed: drawn.listed + [party] }
   plan = generate(primary.election(), map_of(units, seed))
-  splits = generate(election_of([]), map_of(units, 0)).without_ballot
+  splits = generate(nonpartisan_election([]), map_of(units, 0)).without_ballot
   sections =
     plan.styles.map(style => (style.ballot, style.splits)) + [(Ballot(), plan.without_ballot)]
   for (ballot, listings) in sections {

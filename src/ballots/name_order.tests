@@ -110,17 +110,17 @@ test "every letter has its place from A to Z, in either case and anywhere in a n
 // A surname and any given names, each as its letters' places in the alphabet. They're short, and
 // from a few neighboring letters, so that names often begin alike or tie.
 type Letter = Int where 0 <= it <= 2
-type Word = List<Letter> where 1 <= it.size <= 3
-type Spelling = List<Word> where 1 <= it.size <= 3
+type PartSketch = List<Letter> where 1 <= it.size <= 3
+type NameSketch = List<PartSketch> where 1 <= it.size <= 3
 type FirstLetter = Int where 0 <= it <= 23
 
 // Writes a name as people do, with either case, and marks that don't count.
-fn write_name(spelling: Spelling, letters: [Char], edit rng: random.Rng) -> Text {
+fn write_name(sketch: NameSketch, letters: [Char], edit rng: random.Rng) -> Text {
   marks: List<Text> = ["", "", "", " ", ".", "-", "'", "’", "\u{a0}"]
   var written = ""
-  for at, word in spelling {
+  for at, places in sketch {
     if at > 0 { written.add(",") }
-    for place in word {
+    for place in places {
       written.add(marks[rng.below(marks.size)])
       written.push_char(
         if rng.below(2) == 0 { letters[place] } else { letters[place].lower_ascii() }
@@ -132,12 +132,12 @@ fn write_name(spelling: Spelling, letters: [Char], edit rng: random.Rng) -> Text
 }
 
 // The comma comes before every letter, so Lee, Zoe is before Leeds, Al.
-fn model_key(spelling: Spelling) -> Text {
-  spelling.map(word => word.map(place => "{place}").join("")).join(",")
+fn model_key(sketch: NameSketch) -> Text {
+  sketch.map(places => places.map(place => "{place}").join("")).join(",")
 }
 
 test "names are sorted as they're spelled, in any alphabet, or refused just when two tie" (
-  spellings: List<Spelling>,
+  sketches: List<NameSketch>,
   first: FirstLetter,
   is_drawn: Bool,
   seed: u64,
@@ -152,15 +152,15 @@ test "names are sorted as they're spelled, in any alphabet, or refused just when
 
   // The printed names begin with a number, which says nothing of the order.
   var candidates = List<Candidate>(), by_key = List<(Text, Text)>()
-  for at, spelling in spellings {
-    sort_name = write_name(spelling, letters[first..], edit rng)
+  for at, sketch in sketches {
+    sort_name = write_name(sketch, letters[first..], edit rng)
     name = "#{at} {sort_name}"
     candidates.push(Candidate { name, sort_name })
-    by_key.push((model_key(spelling), name))
+    by_key.push((model_key(sketch), name))
   }
 
   race = Contest { ..contest("x", "city", ""), candidates }
-  if Set.of(spellings).size == spellings.size {
+  if Set.of(sketches).size == sketches.size {
     expect order.arrange(race) == by_key.sorted().map(((_, name)) => name)
   } else {
     expect order.arrange(race) fails Refused { problems: [:tied_names("x", _, _)] }
@@ -168,14 +168,14 @@ test "names are sorted as they're spelled, in any alphabet, or refused just when
 }
 
 test "a stray comma either changes nothing, or is refused" (
-  spelling: Spelling,
-  rival: Spelling,
+  sketch: NameSketch,
+  rival: NameSketch,
   position: u8,
   seed: u64,
 ) {
   var rng = random.new(seed)
   letters = a_to_z.char_list()
-  written = write_name(spelling, letters, edit rng)
+  written = write_name(sketch, letters, edit rng)
   name = "one {written}"
   rival_written = write_name(rival, letters, edit rng)
   other = Candidate { name: "other {rival_written}", sort_name: rival_written }
@@ -184,21 +184,21 @@ test "a stray comma either changes nothing, or is refused" (
   parts.insert(at, each("", " ", " ."))
   candidates = [Candidate { name, sort_name: parts.join(",") }, other]
   race = Contest { ..contest("x", "city", ""), candidates }
-  if at < spelling.size {
+  if at < sketch.size {
     expect NameOrder.alphabetical.arrange(race) fails Refused {
       problems: [:no_sort_name("x", refused)],
     } and refused == name
-  } else if spelling == rival {
+  } else if sketch == rival {
     expect NameOrder.alphabetical.arrange(race) fails Refused { problems: [:tied_names("x", _, _)] }
   } else {
     expect (NameOrder.alphabetical.arrange(race)[0] == name)
-      == (model_key(spelling) < model_key(rival))
+      == (model_key(sketch) < model_key(rival))
   }
 }
 
 test "a sort name is refused just when its first part isn't in a name that's all ASCII" (
-  printed: Spelling,
-  sorted_as: Spelling,
+  printed: NameSketch,
+  sorted_as: NameSketch,
   seed: u64,
 ) {
   var letters = a_to_z.char_list(), rng = random.new(seed)

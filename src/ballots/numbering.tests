@@ -13,22 +13,22 @@ fn run(contests: [Contest], previous: Plan? = none) -> Plan {
   )
 }
 
-fn outline(plan: Plan) -> Text {
+fn numbered_ids(plan: Plan) -> Text {
   plan.styles.map(style => "{style.number}={style.ballot[0].id}").join(" ")
 }
 
 test "a new ballot comes after the others, which keep their numbers" {
   first = run([contest("y", "y", "A"), contest("z", "z", "A")])
   contests = [contest("x", "x", "A"), contest("y", "y", "A"), contest("z", "z", "A")]
-  expect outline(first) == "1=y 2=z"
-  expect outline(run(contests, first)) == "1=y 2=z 3=x"
-  expect outline(run(contests)) == "1=x 2=y 3=z"
+  expect numbered_ids(first) == "1=y 2=z"
+  expect numbered_ids(run(contests, first)) == "1=y 2=z 3=x"
+  expect numbered_ids(run(contests)) == "1=x 2=y 3=z"
 }
 
 test "any change to what's printed takes a new number" {
   was = contest("x", "x", "A B")
   changed = each(contest("x", "x", "B A"), contest("x", "x", "A"), Contest { ..was, title: "New" })
-  expect outline(run([changed], run([was]))) == "2=x"
+  expect numbered_ids(run([changed], run([was]))) == "2=x"
 }
 
 // The texts are an id, a title and then the names.
@@ -59,7 +59,7 @@ test "however it's typed, a ballot keeps its number just when it reads the same"
 test "a retired number isn't used again, even several runs later" {
   first = run([contest("x", "x", "A"), contest("y", "y", "A")])
   second = run([], first)
-  expect outline(run([contest("z", "z", "A")], second)) == "3=z"
+  expect numbered_ids(run([contest("z", "z", "A")], second)) == "3=z"
 }
 
 test "a run with no changes gives the same plan" {

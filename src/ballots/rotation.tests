@@ -1,7 +1,7 @@
 import ./ballot { ballots_for }
 import ./election { Contest, Election, Jurisdiction }
 import ./geography { Geography }
-import ./helpers { areas, contest, election_of, words }
+import ./helpers { areas, contest, election_of, rotating }
 
 // Each unit is a split, so there's an answer for each of a to e.
 fn orders(election: Election) -> List<Text> {
@@ -15,10 +15,6 @@ fn orders(election: Election) -> List<Text> {
   }
 
   ballots.map(ballot => ballot.map(printed => printed.candidates.join("")).join(" "))
-}
-
-fn rotating(by: PlaceKind, order: Str, count: Count = :voting) -> Jurisdiction {
-  Jurisdiction { rotation: Rotation { by, order: words(order), count } }
 }
 
 test "names advance by one for each precinct in the supplied order, and a precinct's splits agree" {
