@@ -1,5 +1,6 @@
 // Compares the library with a slow model of the spec, on small generated elections. The model looks
-// at one map unit at a time, and calls nothing of the library's.
+// at one map unit at a time, and calls nothing of the library's. It comes first, and then the
+// tests.
 import csv
 import random
 import ./ballot { Ballot, BallotContest }
@@ -200,10 +201,11 @@ fn move_top_down(edit order: List<Text>) {
   order.push(top)
 }
 
-fn model_ballot(unit: Unit, races: [Race], units: [Unit]) -> Ballot {
+// `closed` has the positions of the races that are only for other parties' voters.
+fn model_ballot(unit: Unit, races: [Race], units: [Unit], closed: [Int] = []) -> Ballot {
   var ballot = Ballot()
   for at, race in races {
-    if not votes_on(unit, race) { continue }
+    if not votes_on(unit, race) or closed.has(at) { continue }
     ballot.push(BallotContest {
       id: "c{at}",
       title: "Office",
@@ -212,6 +214,84 @@ fn model_ballot(unit: Unit, races: [Race], units: [Unit]) -> Ballot {
   }
 
   ballot
+}
+
+type Party = rep | dem | lib
+
+// The race is for those of `parties` that the election lists. With none left, it's nonpartisan.
+data PartyRace { race: Race, parties: (Party?, Party?) }
+
+// With no parties, it isn't a primary.
+data Primary { listed: List<Party>, races: List<PartyRace> }
+
+fn Primary.parties(self) -> List<Text> { Set.of(@listed).keys().map(party => "{party.name}") }
+
+fn Primary.parties_of(self, at: Int) -> List<Text> {
+  (first, second) = @races[at].parties
+  [first, second]
+    .filter_map(party => party)
+    .filter(party => @listed.has(party))
+    .map(party => "{party.name}")
+}
+
+fn Primary.election(self) -> Election {
+  var election = nonpartisan_election(@races.map(entry => entry.race))
+  election.parties = Set.of(@parties())
+  for at in 0..@races.size {
+    if not @parties_of(at).is_empty() { election.contests[at].parties = Set.of(@parties_of(at)) }
+  }
+
+  election
+}
+
+fn Primary.is_open_to(self, at: Int, group: Text) -> Bool {
+  @parties_of(at).is_empty() or @parties_of(at).has(group)
+}
+
+fn Primary.ballot(self, unit: Unit, group: Text, units: [Unit]) -> Ballot {
+  closed = List.filled_by(@races.size, at => at).filter(at => not @is_open_to(at, group))
+  model_ballot(unit, @races.map(entry => entry.race), units, closed)
+}
+
+// Goes by precinct, then split, then party order. Returns each unit's and group's style, and gives
+// each ballot that `numbers` lacks the next number.
+fn Primary.styles(
+  self,
+  units: [Unit],
+  edit numbers: Map<Ballot, Int>,
+  edit next: Int,
+) -> Map<(Text, Text), Int?> {
+  var styles = Map<(Text, Text), Int?>(), in_use = Set<Ballot>()
+  for at in List
+      .filled_by(units.size, at => at)
+      .sorted_by(at => (Int(units[at].precincts[0]), "{at}")) {
+    for group in @parties() + ["unaffiliated"] {
+      ballot = @ballot(units[at], group, units)
+      if not ballot.is_empty() and not numbers.has(ballot) {
+        numbers[ballot] = next
+        next += 1
+      }
+
+      styles[("{at}", group)] = numbers.get(ballot)
+      in_use.add(ballot)
+    }
+  }
+
+  numbers.retain((ballot, _) => in_use.has(ballot))
+  styles
+}
+
+// Names that are sorted stay as they are, since they have to match their sort names.
+fn retype(edit election: Election, edit rng: random.Rng) {
+  for edit contest in election.contests {
+    contest.id = retyped(contest.id, edit rng)
+    contest.title = retyped(contest.title, edit rng)
+    if election.jurisdictions[contest.jurisdiction].names is :as_listed {
+      for edit candidate in contest.candidates {
+        candidate.name = retyped(candidate.name, edit rng)
+      }
+    }
+  }
 }
 
 // What a plan says of one unit.
@@ -378,74 +458,6 @@ test "a rotation is refused just when it repeats a place, or has a voter at none
   }
 }
 
-type Party = rep | dem | lib
-
-// The race is for those of `parties` that the election lists. With none left, it's nonpartisan.
-data PartyRace { race: Race, parties: (Party?, Party?) }
-
-// With no parties, it isn't a primary.
-data Primary { listed: List<Party>, races: List<PartyRace> }
-
-fn Primary.parties(self) -> List<Text> { Set.of(@listed).keys().map(party => "{party.name}") }
-
-fn Primary.parties_of(self, at: Int) -> List<Text> {
-  (first, second) = @races[at].parties
-  [first, second]
-    .filter_map(party => party)
-    .filter(party => @listed.has(party))
-    .map(party => "{party.name}")
-}
-
-fn Primary.election(self) -> Election {
-  var election = nonpartisan_election(@races.map(entry => entry.race))
-  election.parties = Set.of(@parties())
-  for at in 0..@races.size {
-    if not @parties_of(at).is_empty() { election.contests[at].parties = Set.of(@parties_of(at)) }
-  }
-
-  election
-}
-
-fn Primary.ballot(self, unit: Unit, group: Text, units: [Unit]) -> Ballot {
-  var ballot = Ballot()
-  for at, entry in @races {
-    if votes_on(unit, entry.race) and (@parties_of(at).is_empty() or @parties_of(at).has(group)) {
-      candidates = model_names(unit, entry.race, units)
-      ballot.push(BallotContest { id: "c{at}", title: "Office", candidates })
-    }
-  }
-
-  ballot
-}
-
-// Goes by precinct, then split, then party order. Returns each unit's and group's style, and gives
-// each ballot that `numbers` lacks the next number.
-fn Primary.styles(
-  self,
-  units: [Unit],
-  edit numbers: Map<Ballot, Int>,
-  edit next: Int,
-) -> Map<(Text, Text), Int?> {
-  var styles = Map<(Text, Text), Int?>(), in_use = Set<Ballot>()
-  for at in List
-      .filled_by(units.size, at => at)
-      .sorted_by(at => (Int(units[at].precincts[0]), "{at}")) {
-    for group in @parties() + ["unaffiliated"] {
-      ballot = @ballot(units[at], group, units)
-      if not ballot.is_empty() and not numbers.has(ballot) {
-        numbers[ballot] = next
-        next += 1
-      }
-
-      styles[("{at}", group)] = numbers.get(ballot)
-      in_use.add(ballot)
-    }
-  }
-
-  numbers.retain((ballot, _) => in_use.has(ballot))
-  styles
-}
-
 test "over saved runs, primaries or not, each unit and group gets the model's ballot and number" (
   extra: List<SoundUnit>,
   first: Primary,
@@ -476,19 +488,6 @@ test "over saved runs, primaries or not, each unit and group gets the model's ba
     saved = input.read_plan(report.as_json(plan))
     expect saved == plan
     previous = Numbering.of(saved)
-  }
-}
-
-// Names that are sorted stay as they are, since they have to match their sort names.
-fn retype(edit election: Election, edit rng: random.Rng) {
-  for edit contest in election.contests {
-    contest.id = retyped(contest.id, edit rng)
-    contest.title = retyped(contest.title, edit rng)
-    if election.jurisdictions[contest.jurisdiction].names is :as_listed {
-      for edit candidate in contest.candidates {
-        candidate.name = retyped(candidate.name, edit rng)
-      }
-    }
   }
 }
 
