@@ -1,13 +1,20 @@
 # Ballot styles
 
-Works out which ballot each voter gets. From precincts and districts, given as sets of map units, it derives the precinct splits, gives each its contests, orders and rotates the candidates, and numbers the distinct ballots. It's a Stet library, in src/ballots/, with a small command.
+This program tells election staff which ballot each voter gets. You give it a map of precincts and districts, and a list of contests and candidates. It works out the distinct ballots, numbers them, and says who votes on each. It's a Stet library with a small command.
 
-## The command
+Four terms are used throughout:
+- A **map unit** is a small piece of ground that no boundary crosses, such as a census block. Each precinct and each district is a set of map units.
+- A **split** is the part of a precinct whose voters share all the same districts. P2.3 is the third split of precinct P2.
+- A **style** is one distinct ballot, with its contests and candidates in order. Splits whose ballots match share a style.
+- **Rotation** changes which candidate comes first from one place to the next, so that nobody always has the top of the ballot.
+
+## A first run
+From the top of this repository, build the command and run it on the example:
 
     stet release -o out/ballot-styles
     out/ballot-styles example/election.json example/precincts.csv example/districts.csv
 
-That prints [example/styles.txt](example/styles.txt), which begins:
+It prints each style with its splits and its ballot. The sheriff's candidates rotate from precinct to precinct.
 
     5 styles for 6 splits
 
@@ -15,169 +22,149 @@ That prints [example/styles.txt](example/styles.txt), which begins:
       Split P1.1 (2 units in city, county, ward-1)
       Sheriff [sheriff]: Ann Lee / Cy Park / Bo Diaz
 
-`--format csv` prints each map unit's precinct, split and style, to join with a voter file. `--format json` prints everything.
+    Style 2
+      Split P2.1 (1 unit in city, county, ward-2)
+      Sheriff [sheriff]: Cy Park / Bo Diaz / Ann Lee
+      City Council, Ward 2 [council-2]: Eve Stone / Dev Rao
 
-It exits with 1 if the files have a gap, an overlap or another mistake, and then lists those and prints no styles. It exits with 2 for a wrong option, an unknown `--precinct` or a file that it can't read or parse, and with 3 if output was lost. Giving `--precinct` or `--previous` more than once is a wrong option, even with the same value.
+    Style 3
+      Split P2.2 (1 unit in city, county, school, ward-2)
+      Sheriff [sheriff]: Cy Park / Bo Diaz / Ann Lee
+      City Council, Ward 2 [council-2]: Eve Stone / Dev Rao
+      School Bond [bond]
 
-### The files
-The precincts are CSV with the columns `precinct,unit`, and the districts with `district,unit`. There's a row for each unit of each area. Precincts can't overlap, and have to cover every district.
+    Style 4
+      Split P2.3 (1 unit in county, school)
+      Sheriff [sheriff]: Cy Park / Bo Diaz / Ann Lee
+      School Bond [bond]
 
-Other columns are ignored, and may have commas and quotes. But below the header, **a line break in an ignored column is refused,** with exit 2, since two ditto marks (`"`) look like one cell that holds the rows between them. A line break in an id or in the header isn't refused, so a quote that's left open in the header can still hide the first rows.
+    Style 5
+      Split P3.1 (2 units in county)
+      Split P4.1 (1 unit in county)
+      Sheriff [sheriff]: Bo Diaz / Ann Lee / Cy Park
 
-The election is JSON, as in [example/election.json](example/election.json):
+Add `--format csv` to print each map unit's precinct, split and style, which you can join with a voter file. Add `--format json` to print the whole result, which is called a *plan*.
+
+If the files have a gap, an overlap or another mistake, the command lists the problems, prints no styles and exits with 1. It exits with 2 for a wrong option, an unknown `--precinct` or a file that it can't read or parse, and with 3 if output was lost. Some mistakes can't be detected, so read [Limits](#limits) before you print ballots.
+
+## The files
+The two map files are CSV, with a row for each unit of each precinct or district. One has the columns `precinct,unit`, and the other has `district,unit`. Other columns are ignored. Precincts can't overlap, and they have to cover every district.
+
+The election is a JSON file, like [example/election.json](example/election.json).
 
 | Field | What it holds |
 |-|-|
-| `contests` | A list, in ballot order. Each has an `id`, a `title`, a `jurisdiction`, the `districts` that vote on it, and `candidates`, which a ballot question leaves out. A candidate has a `name`, and a `sort_name` such as `"Lee, Ann"` if names are sorted. In a primary, a contest may have `parties`. |
-| `parties` | An optional list of ids, in order. If it has any, the election is a [primary](#primaries). |
-| `jurisdictions` | Each jurisdiction's `names` and `rotation`, by its id. |
-| `divisions` | Optional. Districts that should cover an area exactly once, as in `"wards": {"area": "city", "districts": ["ward-1", "ward-2"]}`. With no `area`, they divide the whole map. **Districts are only checked against each other if you list them here.** A rotation's districts are checked too, but only where someone votes on its contests. |
-| `other_districts` | An optional list of districts with nothing on the ballot this time. It may also hold ones that are named elsewhere, so you can keep one list from election to election. Each has to be on the map. Listing a district changes no split, ballot or number, and it still breaks precincts. |
+| `contests` | It lists the contests in ballot order. Each has an `id`, a `title`, a `jurisdiction`, the `districts` that vote on it, and its `candidates`, which a ballot question leaves out. A candidate has a `name`, and also a `sort_name` such as `"Lee, Ann"` if names are sorted. |
+| `jurisdictions` | It gives each jurisdiction's rules, `names` and `rotation`, under its id. |
+| `divisions` | This optional field names districts that should cover an area exactly once, as in `"wards": {"area": "city", "districts": ["ward-1", "ward-2"]}`. With no `area`, they divide the whole map. |
+| `other_districts` | This optional list names the districts that have nothing on the ballot this time. |
+| `parties` | This optional list makes the election a [primary](#primaries), unless it's empty. |
 
-**The election has to name every district on the map,** so a misspelled one is refused. A district is named if a contest lists it, if a division has it as its area or as one of its districts, if it's in the order of a rotation by district, or if it's in `other_districts`. Ids match exactly, and a precinct with the same id doesn't count.
+The election has to name every district on the map, so that a misspelled one is refused. It can do so in a contest, a division, a rotation by district or `other_districts`.
 
-    district School (1 unit) is on the map, but the election doesn't name it: correct its rows, or add it to other_districts
+A jurisdiction first puts each contest's names in a starting order.
 
-**Two slips can't be known from the files:** a row that's missing from a district in no division, and one that's given to another real district. Unless that leaves a gap or an overlap in a division or a rotation, the run succeeds, and those voters get the wrong contests.
-
-A jurisdiction first puts the names in a starting order:
-
-| `names` | Order |
+| `names` | The starting order |
 |-|-|
-| `"as_listed"`, the default | As the contest lists them |
-| `"alphabetical"` | By `sort_name`, A to Z |
-| `{"alphabet": "RWQOJMVAHBSGZXNTCIEKUPDYFL"}` | By `sort_name`, in an alphabet that was drawn by lot |
+| `"as_listed"`, the default | Names stay as the contest lists them. |
+| `"alphabetical"` | Names go by `sort_name`, from A to Z. |
+| `{"alphabet": "RWQOJMVAHBSGZXNTCIEKUPDYFL"}` | Names go by `sort_name`, in an alphabet that was drawn by lot. |
 
-Where names are sorted, **a sort name's first part has to appear, unbroken, in the candidate's name.** Both lose what sorting ignores (case, spaces, periods, plain hyphens and apostrophes), and the name loses its commas. So Zoe Lee can be sorted as `Lee, Zoe`, but not as `Lee Zoe`.
+The part of a sort name before its first comma has to appear in the candidate's name, apart from case, spaces and punctuation. So Zoe Lee can be sorted as `Lee, Zoe`, but not as `Lee Zoe`.
 
-    contest sheriff can't sort Zoe Young, since its sort_name "Diaz, Bo" doesn't match the name
+The jurisdiction then rotates the names. The first place that takes a turn has the starting order, and at each later turn the top name moves to the bottom.
 
-That check has limits:
-- **A wrong sort name can still pass,** and no output shows sort names, so proofread them in the election's file. Only the first part is checked, and it may be anywhere in the name, so `Lee, Ann` passes for Zoe Lee, and for Kathleen Young.
-- A name that still has a character outside ASCII isn't checked at all, so that Núñez can be sorted as Nunez. A hidden character, such as a zero-width space, counts too.
-- Any other name can't be respelled: St. John can't be sorted as Saint John.
-
-Case is dropped from sort names and alphabets by Unicode's default rules, whatever the language, so I counts as i, and ß as ss. **Turkish alphabets, and ones with ß, aren't supported.** An alphabet with ß, or with both I and İ, is refused for a repeated letter. A Turkish one in lower case is accepted, but sorts a capital I as i and not as ı.
-
-Then it rotates the names. The first place in `order` has the starting order, and at each later one the top name moves to the bottom.
-
-| `rotation` | Names advance |
+| `rotation` | Which places take a turn |
 |-|-|
-| left out | Never |
-| `{"by": "precinct", "order": ["P3", "P1", "P2"]}` | At each listed precinct that votes on the contest |
-| `{"by": "district", "order": ["ward-2", "ward-1"]}` | At each listed district where someone votes on it |
-| either, with `"count": "all"` | At each listed place, whether it votes on the contest or not |
+| left out | None does, so the names never move. |
+| `{"by": "precinct", "order": ["P3", "P1", "P2"]}` | Each listed precinct does, if it votes on the contest. |
+| `{"by": "district", "order": ["ward-2", "ward-1"]}` | Each listed district does, if someone there votes on it. |
+| either, with `"count": "all"` | Each listed place does, whether it votes on the contest or not. |
 
-### Primaries
-Give the election its `parties`, such as `["DEM", "REP"]`, and give each party's contest the `parties` whose voters vote on it. A contest without that field is nonpartisan, and is for everyone in its districts. [example/primary.json](example/primary.json) is a primary on the same map:
-
-    out/ballot-styles example/primary.json example/precincts.csv example/districts.csv
-
-That prints [example/primary-styles.txt](example/primary-styles.txt), which has:
-
-    Style 6
-      Split P2.2 (1 unit in city, county, school, ward-2) for unaffiliated
-      Split P2.3 (1 unit in county, school) for REP, unaffiliated
-      School Bond [bond]
-
-The groups are the parties and then `unaffiliated`, who get only the nonpartisan contests. That's *party order*. Each split has a ballot for each group that has a contest there, and groups whose ballots match share a style. A party needn't have any contest, and party doesn't affect rotation.
-
-A split is listed under each style that it uses, and under "No ballot" if need be, with the groups that the listing is for. In the JSON, those are the split's `parties`. The CSV has the columns `unit,precinct,split,party,style`, with a row for each unit and group, so join it with a voter file by both.
-
-A contest can only name parties that the election lists, spelled exactly, and has to name at least one if it has the field. No party's id can be blank, or look like another's or like `unaffiliated`, whatever its case.
-
-**A party's contest whose `parties` was forgotten can't be told from a nonpartisan one.** The run succeeds, and every group gets that contest. So proofread the ballots of `unaffiliated`.
-
-### Stable numbers
-Styles are numbered from 1 by precinct, then split, then party order, however the rows are sorted. Once numbers are in use, keep the JSON, and pass it to the next run:
+## Keeping style numbers after a correction
+Styles are numbered from 1, in order of precinct and then split. Once the numbers are in use, save each run's JSON and pass it to the next run:
 
     out/ballot-styles example/election.json example/precincts.csv example/districts.csv --format json > first.json
     out/ballot-styles example/election.json example/precincts.csv example/districts.csv --format json --previous first.json > second.json
 
-An unchanged ballot keeps its number, whichever groups now get it, and whether or not either run is a primary. A new or changed one gets a number that was never used.
+A ballot keeps its number if it looks the same, so extra spaces, hidden characters and how an accent was typed don't count. A new or changed ballot gets a number that was never used. Write to a new file each time, since the shell empties the output file before the command starts.
 
-A ballot is unchanged if its contests' ids, titles and names differ only in extra spaces, hidden characters or how an accent was typed. It's printed as it's now typed. A change of case, an added accent or a space that splits a word takes a new number. A previous plan with two ballots that look the same is refused as damaged.
-
-The command keeps no record of its own, and trusts `--previous`. So always pass the latest run, since an older one would give its next numbers out again. And write to a new file, since the shell empties the output before the command starts.
-
-### One precinct
-`--precinct ID` prints only that precinct's part of the run, in any format, with `--previous`, and in a primary:
+## Printing one precinct
+`--precinct ID` prints just that precinct's splits and the styles that they use, in any format. The numbers and ballots are those of the whole run. This command prints [example/precinct-styles.txt](example/precinct-styles.txt):
 
     out/ballot-styles example/election.json example/precincts.csv example/districts.csv --precinct P4
 
-That prints [example/precinct-styles.txt](example/precinct-styles.txt):
+`--previous` refuses one precinct's JSON, since the other precincts' ballots would lose their numbers. So after each correction, also save the JSON of a run without `--precinct`.
 
-    1 style for 1 split in precinct P4
+## Primaries
+Give the election its `parties`, such as `["DEM", "REP"]`, and give each party's contest the `parties` whose voters vote on it. A contest without that field is nonpartisan. This command prints [example/primary-styles.txt](example/primary-styles.txt):
 
-    Style 5
-      Split P4.1 (1 unit in county)
-      Sheriff [sheriff]: Bo Diaz / Ann Lee / Cy Park
+    out/ballot-styles example/primary.json example/precincts.csv example/districts.csv
 
-It has the precinct's splits, with a ballot or without, and the styles that they use. Numbers, split ids, ballots, groups and order are those of the whole run, so the numbers may have gaps. The id has to match exactly. The whole run is still worked out first, so a mistake anywhere in the files stops it as usual.
+The voters of a split fall into *groups*: one for each party, and then `unaffiliated`, who get only the nonpartisan contests. Groups whose ballots match share a style. A split is listed under each style that it uses, with the groups that get that style. The CSV has a `party` column and a row for each unit and group, so join it with a voter file by both.
 
-A precinct's JSON ends with a `precinct` field that names it. **`--previous` refuses such a file,** and exits with 1, since the other precincts' ballots would lose their numbers. So after each correction, save the JSON of a run without `--precinct`, even if you only reprint one precinct.
+## Limits
+The program can't tell that the files are true. With each mistake below, the run can succeed with no warning.
+
+**Proofread the map for these:**
+- Districts are only checked against each other if you list them in `divisions`, or in a rotation where someone votes on its contests. In any other district, a row that's missing, or given to another real district, gives its voters the wrong contests.
+- A unit that's lost from both map files isn't a gap. Its voters are in no split.
+- A misspelled precinct becomes a precinct of its own, unless a rotation by precinct catches it.
+- A line break is allowed in the header, for a spreadsheet's wrapped headings, so **a stray quote in the header can hide the first rows.** It's allowed in an id too. Any other cell with a line break is refused, since two ditto marks (`"`) would hide the rows between them.
+
+**Proofread the election for these:**
+- An office whose `candidates` is forgotten passes for a ballot question.
+- A party's contest whose `parties` is forgotten goes to every group, so read the ballots of `unaffiliated`.
+- A contest that's pasted under two ids is voted on twice.
+- Names that differ only in the kind of apostrophe or hyphen, or in a look-alike letter such as a Cyrillic А, are both printed.
+- A wrong sort name can pass, and no output shows sort names. Only the first part is checked, so `Lee, Ann` passes for Zoe Lee, and for Kathleen Young. A name with a letter outside ASCII isn't checked at all, so that Núñez can be sorted as Nunez. Nor is one with a hidden character such as a zero-width space.
+- Turkish alphabets aren't supported. One in lower case is accepted, but it sorts a capital I as i and not as ı.
+
+**Take care with the results:**
+- The command keeps no record of its own. If `--previous` is left out, or isn't the latest run, one number can go to two ballots.
+- A split's id can pass to other voters between runs, even with `--previous`. That matters if a poll book is loaded by split.
+- A spreadsheet may take the CSV's ids for formulas or numbers. It may work out a precinct named `=1+1`, or read splits 7.1 and 7.10 as one.
+
+**Some input is refused, or is slow:**
+- An alphabet can't have ß, or both I and İ. A name that's all in ASCII can't be respelled, so St. John can't be sorted as Saint John.
+- Divisions that wrongly lack their `area` are refused at great length, in messages that don't mention `area`.
+- Each use of `--precinct` takes as long as a whole run. To print every precinct, call `Plan.for_precinct` in the library.
+- A county of 90,000 units takes one to three seconds. A state of 520,000 has taken up to 14 seconds and 2.7 GB, or 20 seconds and 5 GB as a primary. With `"count": "all"` and a contest for each precinct, 5,000 precincts took under a second, but 20,000 took 18 seconds.
+
+[NOTES.md](NOTES.md) has the finer rules.
 
 ## The library
-Copy src/ballots/ into your project, and add the line `folder src/ballots restricted` to your package.stet. It uses no files, clock or network. [example/demo.stet](example/demo.stet) is a whole program that builds an election and looks up a voter's ballot.
+Copy src/ballots/ into your project, and add the line `folder src/ballots restricted` to your package.stet. The library uses no files, clock or network. [example/demo.stet](example/demo.stet) is a whole program that builds an election and looks up a voter's ballot.
 
-| Call | Job |
+| Call | What it does |
 |-|-|
-| `plan.generate(election, map, previous)` | Returns a `Plan` of styles and their splits, or fails with `Refused { problems }`. `previous` is optional |
-| `Plan.style_for(unit, group)` | Finds a voter's style. In a primary, it fails with `UnknownGroup` unless `group` is a party or `"unaffiliated"`. Otherwise `group` is optional, and ignored |
-| `Plan.for_precinct(id)` | Returns one precinct's part, as a `Plan` whose `precinct` is set, or fails with `UnknownPrecinct` |
-| `Numbering.of(plan)` | Makes a `previous` from an earlier plan. It refuses a precinct's part |
-| `Geography.splits()` | Derives the splits alone |
-| `input.read_areas`, `read_election`, `read_plan` | Parse the files' text. `read_areas` is told which column has the areas, and ignores the case of A to Z in that name, as in the header |
-| `report.as_text`, `as_csv`, `as_json` | Write a plan. If the map may be empty, pass `election.is_primary()` to `as_csv` too, for its header |
+| `plan.generate(election, map, previous)` | It returns a `Plan` of styles and their splits, or fails with `Refused { problems }`. `previous` is optional. |
+| `Plan.style_for(unit, group)` | It finds a voter's style. In a primary, it fails with `UnknownGroup` unless `group` is a party or `"unaffiliated"`. Otherwise `group` is optional, and is ignored. |
+| `Plan.for_precinct(id)` | It returns one precinct's part, as a `Plan` whose `precinct` is set, or fails with `UnknownPrecinct`. |
+| `Numbering.of(plan)` | It makes a `previous` from an earlier plan, and refuses a precinct's part. |
+| `Geography.splits()` | It derives the splits alone. A plan has each as a `Listing`, which adds the groups that it's for, as `parties`. |
+| `input.read_areas`, `read_election`, `read_plan` | They parse the files' text. `read_areas` is told which column has the areas. |
+| `report.as_text`, `as_csv`, `as_json` | They write a plan. If the map may be empty, also pass `election.is_primary()` to `as_csv`, for its header. |
 
-## What's proved, and what's tested
-The proofs are about the library, and take the election and the map as it's given them. Reading the files, the text report and the command, with its options, are only tested. No proof can tell that the files are right: a misspelled precinct, for one, is taken for another precinct, unless a rotation by precinct catches it.
+## What's proved, and what's only tested
+`stet prove` checks the proofs, which hold for every election and map that the library is given. They assume the claims of Stet's own libraries, and say nothing of a run that panics, runs out of memory or never ends. Most of the claims are in generate.stet, proved.stet, plan.stet and report.stet, in src/ballots/.
 
-**Proved of every plan** that `generate` returns (see plan.stet, primary.stet and proved.stet):
-- Every unit is listed exactly once, or in a primary once for each group. Its split has the unit's own precinct, and exactly its districts.
-- Two units share a split if they share a precinct and all their districts, and only then. No split is empty.
-- A split's ballot has each contest for its districts once, in the election's order, and no others. In a primary, a group gets only those that are nonpartisan or its own party's, so `unaffiliated` gets only the nonpartisan ones.
-- In a primary, `style_for` fails unless it's given one of the election's groups. Outside a primary, each split is listed for everyone.
-- A contest's names start in the order that its own jurisdiction's rule gives: as listed, from A to Z, or by the drawn alphabet. Sorted names never tie, and none is sorted by an empty part, as in `", Zed"`, or by a sort name that was found not to match it.
-- The names are then rotated by that rule, whatever the voter's party, and none is lost or repeated. Each split that votes on a rotating contest has exactly one place in the rotation's order, so there's never a choice of who comes first.
-- No two styles have the same number, or ballots that look the same. A style has at least one contest and one split, and its splits all have its ballot.
-- No unit is in two precincts, and every unit of a district is in a precinct. The districts of each division that you list cover its area exactly once, and nothing outside it.
-- The election names every district on the map. So if a map gets styles, and a misspelled row then brings in a new district id, that map is refused.
-- A ballot that looks the same as one of the previous plan's has that one's number. Any other gets that plan's `next_number` or a higher one. `next_number` never goes down, and is above every number in use. So no number passes to a ballot that looks different, as long as each run is given the latest plan.
-- The plan can be the next run's previous one: `Numbering.of` never refuses it.
+**These are proved:**
+- Every map unit is listed exactly once, or in a primary once for each group, in a split that has its own precinct and districts. Two units share a split just when they share a precinct and all their districts.
+- A voter gets each contest for their districts once, in the election's order, and gets no others. In a primary, they get only the nonpartisan contests and their own party's.
+- Each contest's names are ordered and rotated by its own jurisdiction's rule, whatever the voter's party. No name is lost or repeated, and there's never a choice of who comes first.
+- No two styles have the same number, or ballots that look the same. Every style has a contest and a split.
+- No style is issued if the precincts or a division have a gap or an overlap, or if the map has a district that the election doesn't name.
+- An election is also refused if it names something that doesn't exist, has a blank or repeated contest id, candidate or party, has a contest that nobody votes on, or can't be sorted or rotated without a guess. One that passes all the checks, which `is_sound` in generate.stet lists, always gets its styles, unless its style numbers would come near 2^63.
+- Any whole plan can be the next run's previous one. A ballot that looks the same then keeps its number, and no number that was ever used passes to a different ballot, as long as each run is given the latest plan.
+- A precinct's part has all of that precinct's voters and no others, with the numbers and ballots of the whole run. It's never accepted as a previous plan.
+- The CSV has one row for each unit, or each unit and group, with its style's number. The JSON holds the whole plan. `style_for` answers as the plan lists the voter, and in a primary it never guesses their group.
 
-**Proved of refusals** (see `is_sound` in plan.stet): `generate` returns a plan if all of these hold, and refuses otherwise. The one exception is a previous plan whose `next_number` is so near 2^63 that the numbers could run out.
-- The precincts and the divisions have no gap or overlap, and the election names every district on the map.
-- Each district, precinct and jurisdiction that the election names exists.
-- A contest that has `parties` names at least one, and only ones that the election lists. No party looks blank, or like another or `unaffiliated`.
-- No contest's id, title or candidate's name is blank. Nothing repeats among the contests' ids, a contest's names, an alphabet's letters or a rotation's places.
-- Someone votes on each contest, and its names can be sorted if they have to be. If it rotates, each of its splits has exactly one place in the order.
+**The proofs rely on three jobs that are only tested.** A slip in one could put names in the wrong order, let a repeated name through, wrongly keep or retire a number, or refuse a good election. The jobs are reading the letters of a sort name or an alphabet, telling whether a sort name matches its candidate's name, and telling which texts look blank or look the same.
 
-Both lists rely on three jobs that are **only tested.** A slip in one could put names in the wrong order, let a repeated name through, wrongly keep or retire a number, or refuse a good election:
-- Reading the letters from a sort name or a drawn alphabet: cutting the name at its commas, and dropping case, spaces and punctuation.
-- Telling whether a sort name matches its candidate's name.
-- Telling which ids, titles, names and parties look blank, or look the same.
+**These are only tested too,** by `stet test --scripts`:
+- The command and its options, the reading of all its files, the text report and the wording of problems are tested on examples, and in part on generated input. So are the CSV's choice of header and the spelling of a split's id.
+- Generated elections and primaries are compared with a slow model. That tests the order in which styles are numbered and listed, and that neither the order of the map's rows nor listing more of its districts in `other_districts` changes the result.
+- test/large.py runs the built command on a county of 90,000 units, and checks every voter's ballot.
 
-**Proved of a precinct's part** (see plan.stet, numbering.stet and proved.stet):
-- `for_precinct` returns all of that precinct's splits and no others, unchanged and in the same order. Each keeps its groups, style number and ballot, or still has no ballot. No style is left without a split.
-- It fails if no split has exactly that precinct id, and only then.
-- In a plan that `generate` returned, every precinct that has a unit has a part. The part lists each of the precinct's units exactly once, or in a primary once for each group, and no other unit.
-- A part can't be the next run's previous plan: `Numbering.of` always refuses it.
-
-**Proved of the CSV, the JSON and lookups,** for any plan (see report.stet and plan.stet):
-- The CSV is a header and then one row for each unit that the plan lists, or for each unit and group, with its precinct, split and style number. Whether the header has a party column, and how a split's id is spelled, as in P2.3, are only tested.
-- The JSON holds the whole plan, unchanged. That `--previous` reads it back is only tested.
-- `style_for` returns a style that lists the unit for the voter's group, or for everyone. It returns none only if the plan lists that voter with no ballot. It fails if the plan doesn't list the voter, and only then.
-
-The proofs assume the claims of Stet's own libraries, and say nothing of a run that panics, runs out of memory or never ends.
-
-**Only tested:**
-- Against a slow model, on generated elections with drawn alphabets and shuffled orders: the order of the map's rows changes nothing, nor does listing more districts in `other_districts`, new styles are numbered in precinct order, and the CSV leads each unit to its ballot after numbers have been retired.
-- Against the same model, on generated primaries: new styles are numbered by precinct, split and party order, a split is listed once under each of its styles with its groups in party order, and the text's first line counts it once. Over saved runs, primaries or not, each unit and group gets the model's number, even if the election is typed again for each run.
-- Against the same model, for a precinct's part: the text's first line counts just what's printed, and the CSV has the whole run's header.
-- On generated elections: a refusal has a line for each district that isn't named, in the usual order.
-- On generated names: the letters that are read from sort names and alphabets, which sort names match their names, which names and ids look the same, which retyped ballots keep their numbers, and that the text report shows where each name ends.
-- On generated map files: ids that look the same, a second header, and other columns, including that no row is lost inside one. The first is checked as a file is read, so a map that you build in code has its ids compared exactly.
-- On generated plans, with groups or without, gaps in their numbers and ids that need quotes: the text report agrees with the CSV, the JSON and `style_for`, and the JSON reads back.
-- By examples: which problems a refusal lists and how they're worded, the order of precincts and districts, that styles are listed by number, how a precinct's splits are numbered, the rest of reading the files, including plans from before primaries, and the command.
-- At size: test/large.py checks every ballot of a county with 90,000 units and 10,000 styles, for which a run takes one or two seconds. A state with 520,000 units and 57,000 styles took 8 to 14 seconds, and up to 2.7 GB. The script also runs the map as a primary with four groups, and checks one precinct's part of it. The primary gives the county 27,000 styles in about two seconds, and gave the state 155,000 in 14 to 20 seconds, with up to 5 GB. Each rotating contest walks its jurisdiction's whole order. So with a contest for each precinct and `"count": "all"`, 5,000 precincts took under a second, but 20,000 took 18 seconds.
+The library's tests are beside its modules, and the command's are in src/command_tests/.
