@@ -1,5 +1,6 @@
 // Tests of reading the files, and of refusing a map that has a gap or an overlap.
 import random
+import sim
 import server/scenarios { CommandResult, run_command, write_file }
 import ../main { format_names, with_example, with_files }
 import ./inputs {
@@ -29,7 +30,7 @@ fn with_notes(file: Str, notes: [Str]) -> Text {
 }
 
 test "the order of the files' rows changes no output" (seed: u64) with scenarios {
-  format = each(format_names)
+  format = sim.one_of(format_names)
   with_example(() => {
     command = "e p d --format {format}"
     expected = run_command(command).stdout
