@@ -129,7 +129,7 @@ The program can't tell that the files are true. With each mistake below, the run
 - An alphabet can't have ß, or both I and İ. A name that's all in ASCII can't be respelled, so St. John can't be sorted as Saint John.
 - Divisions that wrongly lack their `area` are refused at great length, in messages that don't mention `area`.
 - Each use of `--precinct` takes as long as a whole run. To print every precinct, call `Plan.for_precinct` in the library.
-- A county of 90,000 units takes one to three seconds. A state of 520,000 has taken up to 14 seconds and 2.7 GB, or 20 seconds and 5 GB as a primary. With `"count": "all"` and a contest for each precinct, 5,000 precincts took under a second, but 20,000 took 18 seconds.
+- A county of 90,000 units takes one to three seconds. A state of 520,000 has taken up to 14 seconds and 2.7 GB, or about 20 seconds and 5 GB as a primary. With `"count": "all"` and a contest for each precinct, 5,000 precincts took under a second, but 20,000 took 18 seconds.
 
 [NOTES.md](NOTES.md) has the finer rules.
 
